@@ -1,0 +1,17 @@
+# Notes
+
+## Open questions
+- **What if the roster already breaks a rule?** The spec says that volunteers "still" get their rest and that shifts "keep" their mix. We take it that one short-handed shift shouldn't freeze the whole roster. So a trade has to leave everyone in it with all their rest, and every shift that it touches with its full mix, even if they lacked those before. A fault elsewhere is reported, but doesn't stop the trade.
+- **Can a shift that has begun be traded?** The spec doesn't mention the present, so the program never reads the clock. An offer stands until it's used, or the coordinator removes it.
+- **Can one person give up two shifts in one circle?** We take it that they can't. Two people on the same shift can be in one circle.
+
+## Rules that must always hold
+1. No trade costs me my rest, or puts me in two places at once.
+2. No trade leaves a shift without its mix, and nobody counts for two positions.
+3. I only lose a shift that I offered, and I get one that I said I'd accept for it. Nobody else's shifts change.
+4. A trade happens completely, or the roster is untouched.
+5. A trade is judged when it's applied, by the roster it would leave once everyone has moved. It's refused only if it breaks one of the rules above.
+6. Every trade that's listed can be applied, and no possible trade of the length searched for is missed.
+
+## Other rules
+- A gap of exactly the minimum rest is enough.
