@@ -1,0 +1,101 @@
+part of mix
+
+// How many members have this position.
+spec fn headcount(posts: [Int?], position: Int) -> Int { posts.count_of(position) }
+
+// Every member who has a position is qualified for it.
+spec fn are_qualified(squad: Squad, crew: [Text], needs: [Text], posts: [Int?]) -> Bool {
+  posts.size == crew.size and every member, post in posts {
+    if post is some(position) {
+      0 <= position < needs.size and squad.holds(crew[member], needs[position])
+    }
+  }
+}
+
+// Everyone with this qualification has been asked.
+spec fn is_exhausted(squad: Squad, crew: [Text], need: Text, asked: [Bool]) -> Bool {
+  asked.size == crew.size and every member in 0..crew.size {
+    if squad.holds(crew[member], need) { asked[member] }
+  }
+}
+
+// The member has a position, and everyone who could relieve them has been asked.
+spec fn is_tied_down(squad: Squad, crew: [Text], needs: [Text], post: Int?, asked: [Bool]) -> Bool {
+  post is some(position)
+    and 0 <= position < needs.size
+    and is_exhausted(squad, crew, needs[position], asked)
+}
+
+proof fn full_posts_give_lineup(squad: Squad, crew: [Text], needs: [Text], posts: [Int?]) {
+  require are_qualified(squad, crew, needs, posts)
+  require every position in 0..needs.size { headcount(posts, position) == 1 }
+  claim has_lineup(squad, crew, needs)
+
+  lineup = range_list(0, needs.size).map(position => posts.find(position) else 0)
+  prove every position in 0..needs.size { posts.has(position) }
+  prove every position, member in lineup { 0 <= member < posts.size and posts[member] == position }
+  prove is_lineup(squad, crew, needs, lineup)
+}
+
+// Hall's argument: the members who were asked are the only ones who can fill their own positions
+// and the open one, which is one position too many for them.
+proof fn dead_end_has_no_lineup(
+  squad: Squad,
+  crew: [Text],
+  needs: [Text],
+  open: Int,
+  posts: [Int?],
+  asked: [Bool],
+  lineup: [Int],
+) {
+  require are_qualified(squad, crew, needs, posts), 0 <= open < needs.size
+  require is_exhausted(squad, crew, needs[open], asked)
+  require headcount(posts, open) == 0,
+    every position in 0..needs.size { headcount(posts, position) <= 1 }
+  require every member in 0..crew.size {
+    if asked[member] { is_tied_down(squad, crew, needs, posts[member], asked) }
+  }
+
+  claim not is_lineup(squad, crew, needs, lineup)
+
+  if is_lineup(squad, crew, needs, lineup) {
+    prove every a in 0..crew.size {
+      every b in 0..a { posts[a] is none or posts[a] != posts[b] }
+    } by {
+      if posts[a] is some(position) {
+        prove 0 <= position < needs.size
+        prove headcount(posts, position) <= 1
+        repeat_counts_twice(posts, position, b, a)
+        prove posts[b] != position
+      }
+    }
+
+    prove every member in 0..crew.size { posts[member] != open }
+    pigeonhole_in_range(
+      range_list(0, crew.size + 1),
+      member => stand_in(open, posts, asked, lineup, member),
+      0,
+      crew.size,
+    )
+  }
+}
+
+// Who the lineup puts in the position of a member who was asked. One extra member stands for the
+// open position, and those who weren't asked stand for themselves.
+spec fn stand_in(open: Int, posts: [Int?], asked: [Bool], lineup: [Int], member: Int) -> Int {
+  if not (0 <= member < posts.size and member < asked.size) { return lineup.get(open) else member }
+  if asked[member] and posts[member] is some(post) { lineup.get(post) else member } else { member }
+}
+
+proof fn repeat_counts_twice(posts: [Int?], position: Int, first: Int, second: Int) {
+  require 0 <= first < second < posts.size
+  claim if posts[first] == position and posts[second] == position {
+    headcount(posts, position) >= 2
+  }
+
+  if posts[first] == position and posts[second] == position {
+    prove posts == posts[..second] + posts[second..]
+    prove posts[..second][first] == position and posts[second..][0] == position
+    prove headcount(posts[..second], position) >= 1 and headcount(posts[second..], position) >= 1
+  }
+}
