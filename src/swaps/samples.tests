@@ -1,6 +1,7 @@
 // Short ways for tests to write down a squad and a roster.
 import ./roster { Hours, Roster, Seat, Shift }
 import ./squad { Squad }
+import ./trade { Trade }
 
 pub fn names(text: Str) -> List<Text> { text.words().map(word => "{word}") }
 
@@ -25,4 +26,10 @@ pub fn roster_of(take shifts: List<(Text, Shift)>, offers: [Str] = []) -> Roster
       words => (Seat { volunteer: words[0], shift: words[1] }, Set.of(words[2..])),
     ),
   }
+}
+
+// Each volunteer is followed by the shift that they give up, as in "ann mon bob wed".
+pub fn trade_of(text: Str) -> Trade {
+  words = names(text)
+  Trade { seats: words.chunks(2).map(pair => Seat { volunteer: pair[0], shift: pair[1] }) }
 }

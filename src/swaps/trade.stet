@@ -1,0 +1,120 @@
+// A trade, and the judgment of whether a roster allows it.
+import ./mix
+import ./roster { Fault, Roster, Seat }
+import ./squad { Squad }
+
+// Each volunteer leaves their seat and takes the next one's, and the last takes the first's.
+pub data Trade { seats: List<Seat> } where is_circle(seats)
+
+pub fn is_circle(seats: [Seat]) -> Bool {
+  seats.size >= 2 and every a in 0..seats.size {
+    every b in 0..a { seats[a].volunteer != seats[b].volunteer }
+  }
+}
+
+pub type Refusal =
+  | not_on_shift(Seat)
+  | not_offered(Seat)
+  | not_accepted(Seat, wanted: Text)
+  | already_on_shift(Seat)
+  | would_leave(Fault)
+
+// The shift that the volunteer in seat `at` moves to.
+pub fn Trade.destination(self, at: Int) -> Str {
+  require 0 <= at < @seats.size
+
+  @seats[if at + 1 == @seats.size { 0 } else { at + 1 }].shift
+}
+
+// Who has this volunteer's place on a shift once everyone has moved.
+fn Trade.successor(self, volunteer: Str, id: Str) -> Text {
+  at = @seats.find_where(seat => seat.volunteer == volunteer and seat.shift == id)
+    else return volunteer
+  @seats[if at == 0 { @seats.size - 1 } else { at - 1 }].volunteer
+}
+
+// Everyone gives up a shift that they work and have offered, for a new one that they'd accept.
+pub spec fn Trade.is_agreed(self, roster: Roster) -> Bool {
+  every at, seat in @seats {
+    roster.works(seat.volunteer, seat.shift)
+      and not roster.works(seat.volunteer, @destination(at))
+      and roster.offers.get(seat) is some(accepted)
+      and accepted.has(@destination(at))
+  }
+}
+
+// The volunteer would get all their rest after leaving this seat for the destination.
+pub spec fn would_rest(roster: Roster, squad: Squad, seat: Seat, destination: Str) -> Bool {
+  every a, first in roster.shifts {
+    every b, second in roster.shifts {
+      if a != b
+          and would_work(roster, seat, destination, a)
+          and would_work(roster, seat, destination, b) {
+        first.hours.is_clear_of(second.hours, squad.min_rest)
+      }
+    }
+  }
+}
+
+spec fn would_work(roster: Roster, seat: Seat, destination: Str, id: Str) -> Bool {
+  id == destination or (id != seat.shift and roster.works(seat.volunteer, id))
+}
+
+// The shift would have its mix once everyone has moved.
+pub spec fn Trade.would_staff(self, roster: Roster, squad: Squad, id: Str) -> Bool {
+  roster.shifts.get(id) is some(shift)
+    and mix.has_lineup(squad, shift.crew.map(member => @successor(member, id)), shift.needs)
+}
+
+pub spec fn Trade.is_allowed(self, roster: Roster, squad: Squad) -> Bool {
+  @is_agreed(roster) and every at, seat in @seats {
+    would_rest(roster, squad, seat, @destination(at)) and @would_staff(roster, squad, seat.shift)
+  }
+}
+
+// Says why the trade can't be made, or returns none if it can.
+pub fn Trade.refusal(self, roster: Roster, squad: Squad) -> Refusal? {
+  claim (result is none) == @is_allowed(roster, squad)
+
+  if @seats.first_where(seat => not roster.works(seat.volunteer, seat.shift)) is some(lost) {
+    return :not_on_shift(lost)
+  }
+
+  for at, seat in @seats {
+    if move_refusal(roster, squad, seat, @destination(at)) is some(refusal) { return refusal }
+  }
+
+  short = try @seats.first_where(seat => not @leaves_mix(roster, squad, seat.shift))
+  :would_leave(:lacks_mix(short.shift))
+}
+
+// Judges one volunteer's part in a trade. Nobody moves twice in a circle, so this doesn't depend on
+// the rest of it.
+internal fn move_refusal(roster: Roster, squad: Squad, seat: Seat, destination: Str) -> Refusal? {
+  proved require roster.shifts.has(destination)
+  claim (result is none)
+    == (roster.offers.get(seat) is some(offer)
+      and offer.has(destination)
+      and not roster.works(seat.volunteer, destination)
+      and would_rest(roster, squad, seat, destination))
+
+  accepted = roster.offers.get(seat) else return :not_offered(seat)
+  if not accepted.has(destination) { return :not_accepted(seat, destination) }
+  if roster.works(seat.volunteer, destination) {
+    return :already_on_shift(Seat { ..seat, shift: destination })
+  }
+
+  var ids = roster.shifts_of(seat.volunteer)
+  ids.retain(id => id != seat.shift)
+  ids.push(destination)
+  prove every id: Text { ids.has(id) == would_work(roster, seat, destination, id) }
+  faults = roster.rest_faults(squad, seat.volunteer, ids)
+  :would_leave(try faults.first())
+}
+
+internal fn Trade.leaves_mix(self, roster: Roster, squad: Squad, id: Str) -> Bool {
+  claim result == @would_staff(roster, squad, id)
+
+  roster.shifts.get(id) is some(shift)
+    and mix.has_mix(squad, shift.crew.map(member => @successor(member, id)), shift.needs)
+}
