@@ -118,3 +118,87 @@ internal fn Trade.leaves_mix(self, roster: Roster, squad: Squad, id: Str) -> Boo
   roster.shifts.get(id) is some(shift)
     and mix.has_mix(squad, shift.crew.map(member => @successor(member, id)), shift.needs)
 }
+
+// `after` has the same shifts as `before`, with everyone in the trade moved, and nobody else.
+pub spec fn Trade.leads_to(self, before: Roster, after: Roster) -> Bool {
+  (every id, _ in after.shifts { before.shifts.has(id) }) and every id, was in before.shifts {
+    after.shifts.get(id) is some(now)
+      and now.hours == was.hours
+      and now.needs == was.needs
+      and now.crew == was.crew.map(member => @successor(member, id))
+  }
+}
+
+// Checks the trade against the roster as it is now. Then it moves everyone and removes the offers
+// that were used, or else fails and changes nothing.
+pub fn Trade.apply(self, edit roster: Roster, squad: Squad) fails Refusal {
+  claim succeeds == @is_allowed(old roster, squad)
+  claim if fails { identical(roster, old roster) }
+  claim if succeeds { @leads_to(old roster, roster) }
+  claim if succeeds {
+    every seat: Seat {
+      if @seats.has(seat) {
+        not roster.offers.has(seat)
+      } else {
+        identical(roster.offers.get(seat), (old roster).offers.get(seat))
+      }
+    }
+  }
+
+  // Whatever the trade, nobody loses their rest and no shift loses its mix.
+  claim every volunteer: Text {
+    if (old roster).is_rested(squad, volunteer) { roster.is_rested(squad, volunteer) }
+  }
+
+  claim every id: Text {
+    if (old roster).is_staffed(squad, id) { roster.is_staffed(squad, id) }
+  }
+
+  if @refusal(roster, squad) is some(refusal) { fail refusal }
+
+  for id, edit shift in roster.shifts {
+    shift.crew = shift.crew.map(member => @successor(member, id))
+  }
+
+  roster.offers.retain((seat, _) => not @seats.has(seat))
+  prove @leads_to(old roster, roster)
+  proof judgment_is_of_the_result(self, old roster, roster, squad)
+  proof moves_only_the_traders(self, old roster, roster)
+}
+
+// Each trader loses the shift they offered and gains the one they accepted, and that's all.
+pub proof fn moves_only_the_traders(trade: Trade, before: Roster, after: Roster) {
+  require trade.is_agreed(before), trade.leads_to(before, after)
+  claim every at, seat in trade.seats {
+    every id: Text {
+      after.works(seat.volunteer, id)
+        == (id == trade.destination(at) or (id != seat.shift and before.works(seat.volunteer, id)))
+    }
+  }
+
+  claim every volunteer: Text {
+    every id: Text {
+      if trade.seats.all(seat => seat.volunteer != volunteer) {
+        after.works(volunteer, id) == before.works(volunteer, id)
+      }
+    }
+  }
+}
+
+// An agreed trade is allowed exactly if, in the roster that it leaves, its volunteers are rested
+// and its shifts are staffed.
+pub proof fn judgment_is_of_the_result(trade: Trade, before: Roster, after: Roster, squad: Squad) {
+  require trade.is_agreed(before), trade.leads_to(before, after)
+  claim trade.is_allowed(before, squad) == every seat in trade.seats {
+    after.is_rested(squad, seat.volunteer) and after.is_staffed(squad, seat.shift)
+  }
+
+  moves_only_the_traders(trade, before, after)
+  prove every at, seat in trade.seats {
+    would_rest(before, squad, seat, trade.destination(at)) == after.is_rested(squad, seat.volunteer)
+  }
+
+  prove every seat in trade.seats {
+    trade.would_staff(before, squad, seat.shift) == after.is_staffed(squad, seat.shift)
+  }
+}

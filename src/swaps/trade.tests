@@ -89,3 +89,32 @@ test "a circle has two or more people, each once" {
   expect not is_circle([seat])
   expect not is_circle([seat, Seat { ..seat, shift: "wed" }])
 }
+
+test "applying moves everyone, and uses up just their offers" {
+  var roster = three_medics([
+    "ann mon wed", "max sat mon", "bob wed fri", "cy fri mon", "dee sat mon", "dan sat mon",
+  ])
+  trade_of("ann mon bob wed cy fri").apply(edit roster, sample_squad())
+  expect roster.shifts.map((_, shift) => shift.crew.join(" ")) == ["cy", "ann", "bob"]
+  expect roster.offers.map((seat, _) => seat.volunteer) == ["max", "dee", "dan"]
+}
+
+test "an earlier trade can spoil a later one, which then changes nothing" {
+  var roster = roster_of(
+    [
+      shift_at("mon", 0, "", "ann"),
+      shift_at("wed", 48, "", "ann"),
+      shift_at("day", 96, "", "bob"),
+      shift_at("night", 108, "", "cy"),
+    ],
+    ["ann mon day", "bob day mon", "ann wed night", "cy night wed"],
+  )
+  expect judge(roster, "cy night ann wed") is none
+  trade_of("ann mon bob day").apply(edit roster, sample_squad())
+
+  before = roster
+  expect trade_of("cy night ann wed").apply(edit roster, sample_squad()) fails :would_leave(
+    :short_rest("ann", "day", "night")
+  )
+  expect roster == before
+}
