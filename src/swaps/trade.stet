@@ -91,7 +91,7 @@ pub fn Trade.refusal(self, roster: Roster, squad: Squad) -> Refusal? {
 // Judges one volunteer's part in a trade. Nobody moves twice in a circle, so this doesn't depend on
 // the rest of it.
 internal fn move_refusal(roster: Roster, squad: Squad, seat: Seat, destination: Str) -> Refusal? {
-  proved require roster.shifts.has(destination)
+  require roster.shifts.has(destination)
   claim (result is none)
     == (roster.offers.get(seat) is some(offer)
       and offer.has(destination)

@@ -1,0 +1,46 @@
+// Finds the trades that a roster allows.
+import ./circles { Circles }
+import ./roster { Roster }
+import ./squad { Squad }
+import ./trade { Trade }
+
+pub type CircleSize = Int where it >= 2
+pub type Limit = Int where it >= 1
+
+// Each extra person multiplies the search, and is one more who might back out.
+pub const default_max_people = 4
+
+// Lists the trades of up to `max_people`, best first: those with the fewest people, and then those
+// with the oldest offer. With a `limit`, the search stops when it has that many.
+//
+// Each trade is judged by itself, so applying one may spoil others.
+pub fn find_trades(
+  roster: Roster,
+  squad: Squad,
+  max_people: CircleSize = default_max_people,
+  limit: Limit? = none,
+) -> List<Trade> {
+  claim every trade in result { trade.is_allowed(roster, squad) }
+
+  var trades = List<Trade>(), outcomes = Set<List<(Text, Text, Text)>>()
+  Circles(roster, squad).each(max_people, trade => {
+    invariant every found in trades { found.is_allowed(roster, squad) }
+
+    if trade.refusal(roster, squad) is none and outcomes.put(outcome(trade)) { trades.push(trade) }
+    trades.size != limit
+  })
+
+  trades
+}
+
+// Who gives up and takes which shift. Circles that pass through a shift more than once can do the
+// same thing in different orders.
+fn outcome(trade: Trade) -> List<(Text, Text, Text)> {
+  var moves = List<(Text, Text, Text)>()
+  for at, seat in trade.seats {
+    moves.push((seat.volunteer, seat.shift, trade.destination(at)))
+  }
+
+  moves.sort()
+  moves
+}
