@@ -1,0 +1,168 @@
+// Compares the library with a slow model, which tries every circle and every lineup. The model is
+// written from the spec's words, on plain numbers, and calls nothing of the library's.
+import random
+import ./roster { Hours, Roster, Seat, Shift }
+import ./search
+import ./squad { Squad }
+import ./trade { Trade }
+
+type Duty { start: Int, end: Int, needs: List<Int>, crew: List<Int> }
+type Offer { person: Int, gives: Int, accepts: List<Int> }
+type World { rest: Int, skills: List<List<Int>>, duties: List<Duty>, offers: List<Offer> }
+
+const people = 7
+const duty_count = 5
+const skill_count = 2
+
+fn some_of(edit rng: random.Rng, count: Int, percent: Int) -> List<Int> {
+  var chosen = List<Int>()
+  for item in 0..count {
+    if rng.below(100) < percent { chosen.push(item) }
+  }
+
+  chosen
+}
+
+// These rosters are crowded, often break the rules already, and have some stale offers.
+fn World.new(seed: u64) -> World {
+  var rng = random.new(seed), duties = List<Duty>(), offers = List<Offer>()
+  skills = List.filled_by(people, _ => some_of(edit rng, skill_count, 65))
+  for gives in 0..duty_count {
+    start = rng.below(40)
+    needs = List.filled_by(rng.below(3), _ => rng.below(skill_count))
+    crew = some_of(edit rng, people, 33)
+    for person in 0..people {
+      if rng.below(100) < if crew.has(person) { 80 } else { 3 } {
+        offers.push(Offer { person, gives, accepts: some_of(edit rng, duty_count, 70) })
+      }
+    }
+
+    duties.push(Duty { start, end: start + 1 + rng.below(4), needs, crew })
+  }
+
+  rng.shuffle(edit offers)
+  World { rest: rng.below(3), skills, duties, offers }
+}
+
+fn World.can_fill(self, needs: [Int], crew: [Int]) -> Bool {
+  need = needs.first() else return true
+  crew.any(
+    person => @skills[person].has(need)
+      and @can_fill(needs[1..], crew.filter(other => other != person))
+  )
+}
+
+// No hour belongs to two of the person's shifts, counting the rest after each.
+fn World.is_rested(self, person: Int) -> Bool {
+  var busy = Set<Int>()
+  for duty in @duties {
+    if not duty.crew.has(person) { continue }
+    for hour in duty.start..duty.end + @rest {
+      if not busy.add(hour) { return false }
+    }
+  }
+
+  true
+}
+
+// The world that the circle leaves, or none if it isn't allowed.
+fn World.after(self, circle: [Offer]) -> World? {
+  var next = copy self
+  for at, offer in circle {
+    taken = circle[(at + 1) % circle.size]
+    if not offer.accepts.has(taken.gives) or @duties[taken.gives].crew.has(offer.person) {
+      return none
+    }
+
+    next.duties[taken.gives].crew[try @duties[taken.gives].crew.find(taken.person)] = offer.person
+    _ = next.offers.remove(try next.offers.find(offer))
+  }
+
+  for offer in circle {
+    duty = next.duties[offer.gives]
+    if not next.is_rested(offer.person) or not next.can_fill(duty.needs, duty.crew) { return none }
+  }
+
+  next
+}
+
+// Every allowed circle in rank order, without those that do the same as an earlier one.
+fn World.circles(self, max_people: Int) -> List<List<Offer>> {
+  var paths: List<List<Offer>> = @offers.map(offer => [offer])
+  var circles = List<List<Offer>>(), seen = Set<List<(Int, Int, Int)>>()
+  for size in 2..=max_people {
+    var longer = List<List<Offer>>()
+    for path in paths {
+      for offer in @offers {
+        is_new = path.all(other => other.person != offer.person)
+        if is_new and path[size - 2].accepts.has(offer.gives) { longer.push(path + [offer]) }
+      }
+    }
+
+    paths = longer
+    for path in paths {
+      moves =
+        List.filled_by(size, at => (path[at].person, path[at].gives, path[(at + 1) % size].gives))
+      if seen.add(moves.sorted()) and @after(path) is not none { circles.push(path) }
+    }
+  }
+
+  circles
+}
+
+fn labels(numbers: [Int]) -> List<Text> { numbers.map(number => "{number}") }
+fn Offer.seat(self) -> Seat { Seat { volunteer: "{@person}", shift: "{@gives}" } }
+fn as_trade(circle: [Offer]) -> Trade { Trade { seats: circle.map(offer => offer.seat()) } }
+
+fn World.as_squad(self) -> Squad {
+  pairs = List.filled_by(people, person => ("{person}", Set.of(labels(@skills[person]))))
+  Squad { qualifications: Map.of_pairs(pairs), min_rest: 1h * @rest }
+}
+
+fn World.as_roster(self) -> Roster {
+  var shifts = Map<Text, Shift>()
+  for id, duty in @duties {
+    hours = Hours { start: Moment.epoch() + 1h * duty.start, end: Moment.epoch() + 1h * duty.end }
+    shifts["{id}"] = Shift { hours, needs: labels(duty.needs), crew: labels(duty.crew) }
+  }
+
+  Roster { shifts, offers: Map.of(@offers, offer => (offer.seat(), Set.of(labels(offer.accepts)))) }
+}
+
+// Lists the trades and then tries them all in turn, so that many have been spoiled by then.
+// Returns the circles that were listed.
+fn compare_with_model(seed: u64, max_people: Int) -> List<List<Offer>> {
+  var world = World(seed)
+  var roster = world.as_roster()
+  squad = world.as_squad()
+  circles = world.circles(max_people)
+  expect search.find_trades(roster, squad, max_people) == circles.map(circle => as_trade(circle))
+
+  for circle in reverse circles {
+    if world.after(circle) is some(next) {
+      as_trade(circle).apply(edit roster, squad)
+      world = next
+    } else {
+      expect as_trade(circle).apply(edit roster, squad) fails _
+    }
+
+    expected = world.as_roster()
+    expect roster == expected and roster.offers.keys() == expected.offers.keys()
+  }
+
+  circles
+}
+
+type SmallCircle = Int where 2 <= it <= 4
+
+test "searching and applying agree with the model" (seed: u64, max_people: SmallCircle) {
+  _ = compare_with_model(seed, max_people)
+}
+
+test "they agree on long circles, and on those that pass through a shift twice" {
+  var circles = List<List<Offer>>()
+  for seed in 0..150 { circles += compare_with_model(u64(seed), 6) }
+
+  expect circles.count(circle => circle.size == 6) >= 10
+  expect circles.count(circle => Set.of(circle.map(offer => offer.gives)).size < circle.size) >= 100
+}
