@@ -33,3 +33,6 @@ pub fn trade_of(text: Str) -> Trade {
   words = names(text)
   Trade { seats: words.chunks(2).map(pair => Seat { volunteer: pair[0], shift: pair[1] }) }
 }
+
+pub const example_squad: Str = embed "../../example/squad.json"
+pub const example_roster: Str = embed "../../example/roster.json"

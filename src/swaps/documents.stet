@@ -1,0 +1,130 @@
+// Reads and writes the coordinator's two JSON documents, which README.md describes.
+//
+// The shifts and the offers share a document, so that saving one file makes a whole trade.
+import json { Json }
+import time
+import unicode
+import ./roster { Crew, Hours, Roster, Seat, Shift }
+import ./squad { Squad }
+import ./trade { Refusal, Trade }
+
+// Names are printed, and typed back in to choose a trade.
+type Name = Text where is_name(it), "can't be blank or have control characters"
+
+fn is_name(text: Str) -> Bool {
+  not text.is_blank() and not text.char_list().any(char => char.is_unsafe_to_print())
+}
+
+data SquadDocument {
+  min_rest: Text,
+  volunteers: Map<Name, List<Name>>,
+  mixes: Map<Name, List<Name>>,
+}
+
+data RosterDocument { shifts: List<ShiftEntry>, offers: List<OfferEntry> = [] }
+
+// The times stay as text, so that they're saved with the offsets that they were written with.
+data ShiftEntry { id: Name, start: Text, end: Text, mix: Text, crew: List<Text> }
+data OfferEntry { volunteer: Text, shift: Text, accepts: List<Text> }
+
+SquadDocument is Json
+RosterDocument is Json { is_saved = true }
+
+// What a squad document holds. A shift names one of the `mixes` to say what it needs.
+pub data Rules { squad: Squad, mixes: Map<Text, List<Text>> }
+
+pub data Invalid { reason: Text }
+
+fn invalid(reason: Str) -> Invalid { Invalid { reason } }
+
+pub fn read_rules(source: Str) -> Rules fails Invalid {
+  document = decode<SquadDocument>(source)
+  min_rest = time.parse_duration(document.min_rest)
+    else fail invalid("min_rest must be a length of time, such as 11h or 10h30m")
+  if min_rest < 0s { fail invalid("min_rest can't be negative") }
+
+  var qualifications = Map<Text, Set<Text>>(), name_keys = Set<Text>()
+  for name, held in document.volunteers {
+    // One person under two spellings could lose their rest, or fill two positions.
+    if not name_keys.add(unicode.name_key(name)) {
+      fail invalid("volunteer {name} is listed twice")
+    }
+
+    qualifications[name] = Set.of(as_texts(held))
+  }
+
+  var mixes = Map<Text, List<Text>>()
+  for name, needs in document.mixes { mixes[name] = as_texts(needs) }
+  Rules { squad: Squad { qualifications, min_rest }, mixes }
+}
+
+pub fn read_roster(source: Str, rules: Rules) -> Roster fails Invalid {
+  decode<RosterDocument>(source).roster(rules)
+}
+
+// Returns the roster document as it is after the trade.
+pub fn apply_trade(source: Str, rules: Rules, trade: Trade) -> Text fails Invalid | Refusal {
+  claim if succeeds { trade.is_allowed(read_roster(source, rules), rules.squad) }
+
+  var roster = read_roster(source, rules)
+  trade.apply(edit roster, rules.squad)
+
+  var document = decode<RosterDocument>(source)
+  for edit entry in document.shifts { entry.crew = roster.shifts[entry.id].crew }
+  document.offers.retain(entry => roster.offers.has(entry.seat()))
+  json.pretty(json.encode(document)) + "\n"
+}
+
+fn RosterDocument.roster(self, rules: Rules) -> Roster fails Invalid {
+  var shifts = Map<Text, Shift>(), offers = Map<Seat, Set<Text>>()
+  for entry in @shifts {
+    if shifts.has(entry.id) { fail invalid("shift {entry.id} is listed twice") }
+    shifts[entry.id] = entry.shift(rules) catch e { fail invalid("shift {entry.id}: {e.reason}") }
+  }
+
+  for entry in @offers {
+    offer = "{entry.volunteer}'s offer of {entry.shift}"
+    if offers.has(entry.seat()) { fail invalid("{offer} is listed twice") }
+    if not rules.squad.qualifications.has(entry.volunteer) {
+      fail invalid("{offer}: {entry.volunteer} isn't in the squad")
+    }
+
+    named: List<Text> = [entry.shift]
+    for id in named + entry.accepts {
+      if not shifts.has(id) { fail invalid("{offer}: there's no shift {id}") }
+    }
+
+    offers[entry.seat()] = Set.of(entry.accepts)
+  }
+
+  Roster { shifts, offers }
+}
+
+fn ShiftEntry.shift(self, rules: Rules) -> Shift fails Invalid {
+  start = read_time(@start)
+  end = read_time(@end)
+  if end <= start { fail invalid("it must end after it starts") }
+
+  needs = rules.mixes.get(@mix) else fail invalid("there's no mix {@mix}")
+  for name in @crew {
+    if not rules.squad.qualifications.has(name) { fail invalid("{name} isn't in the squad") }
+  }
+
+  crew = Crew.of(@crew) else fail invalid("someone is in its crew twice")
+  Shift { hours: Hours { start, end }, needs, crew }
+}
+
+fn OfferEntry.seat(self) -> Seat { Seat { volunteer: @volunteer, shift: @shift } }
+
+// The offset is required, since a rest that spans a change of the clocks is off by an hour without
+// it.
+fn read_time(text: Str) -> Moment fails Invalid {
+  time.parse(text) else fail invalid("{text} isn't a time such as 2027-02-01T07:00:00-05:00")
+}
+
+fn as_texts(names: [Name]) -> List<Text> { names.map(name => "{name}") }
+
+// This is strict, so that a misspelled field is neither ignored nor lost by the next save.
+fn decode<T: Json + Owned>(source: Str) -> T fails Invalid {
+  json.decode_strict<T>(source) catch e { fail invalid("{e}") }
+}
