@@ -1,0 +1,32 @@
+// Puts trades, faults and refusals into words for the coordinator.
+import shlex
+import ./swaps/roster { Fault }
+import ./swaps/trade { Trade }
+
+pub fn fault(found: Fault) -> Text {
+  match found {
+    :short_rest(volunteer, first, second) =>
+      "{volunteer} has too little rest between {first} and {second}"
+    :lacks_mix(shift) => "{shift} lacks its required mix"
+  }
+}
+
+// A line for each volunteer.
+pub fn moves(trade: Trade) -> Text {
+  var lines = List<Text>()
+  for at, seat in trade.seats {
+    lines.push("  {seat.volunteer} gives up {seat.shift} and takes {trade.destination(at)}")
+  }
+
+  lines.join("\n")
+}
+
+// The words that name a trade on a command line. A number in a list wouldn't do, since it could
+// mean another trade by the time it's used.
+pub fn arguments(trade: Trade) -> Text {
+  words =
+    trade.seats.map(seat => "{shlex.quote(seat.volunteer)} {shlex.quote(seat.shift)}").join(" ")
+  looks_like_option =
+    trade.seats.any(seat => seat.volunteer.starts_with("-") or seat.shift.starts_with("-"))
+  if looks_like_option { "-- {words}" } else { words }
+}
