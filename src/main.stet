@@ -3,14 +3,19 @@ import cli
 import io
 import system
 import ./swaps/documents { Rules }
-import ./swaps/roster { Roster }
+import ./swaps/roster { Roster, Seat }
 import ./swaps/search
+import ./swaps/trade { Refusal, Trade, is_circle }
 import ./wording
+
+claim never uses files except [files.read, save_trade]
 
 // Finds and applies circles of shift trades.
 type Command =
   | check(squad: cli.File, roster: cli.File)              // report short rests and missing mixes
   | list(squad: cli.File, roster: cli.File, ListOptions)  // list the possible trades, best first
+  // make a trade, named as list prints it
+  | apply(squad: cli.File, roster: cli.File, trade: List<Text>)
 
 data ListOptions {
   max_people: search.CircleSize = search.default_max_people,  // the longest circle to search for
@@ -74,6 +79,40 @@ fn list_trades(rules: Rules, roster_file: cli.File, options: ListOptions) -> u8 
   0
 }
 
+fn apply_trade(rules: Rules, roster_file: cli.File, trade: Trade) -> u8 {
+  save_trade(rules, roster_file, trade) catch e {
+    match e {
+      Refusal(reason) => return report(1, "trade refused: {wording.refusal(reason)}")
+      documents.Invalid(mistake) => fail mistake_in(roster_file, mistake.reason)
+      io.Error(error) => fail Unusable { message: "{error.unquoted()}" }
+    }
+  }
+
+  Console.print("Applied:\n{wording.moves(trade)}")
+  0
+}
+
+// The trade is checked inside the update, so that another run can't spoil it before it's saved.
+fn save_trade(rules: Rules, roster_file: cli.File, trade: Trade) {
+  path = roster_file.path()
+  io.update(path, contents => {
+    bytes = contents else fail io.error(path, :missing)
+    source = bytes.utf8() else fail io.error(path, :not_utf8)
+    documents.apply_trade(source, rules, trade).into_bytes()
+  })
+}
+
+fn parse_trade(words: [Text]) -> Trade fails Unusable {
+  usage = Unusable {
+    message: "a trade is two or more different volunteers, each followed by the shift they give up",
+  }
+
+  if words.size % 2 != 0 { fail usage }
+  seats = words.chunks(2).map(pair => Seat { volunteer: pair[0], shift: pair[1] })
+  if not is_circle(seats) { fail usage }
+  Trade { seats }
+}
+
 fn warn_of_faults(roster: Roster, rules: Rules) {
   count = roster.faults(rules.squad).size
   if count > 0 {
@@ -87,6 +126,7 @@ fn run(command: Command) -> u8 fails Unusable {
   match command {
     :check(squad, roster) => check_roster(load_rules(squad), roster)
     :list(squad, roster, options) => list_trades(load_rules(squad), roster, options)
+    :apply(squad, roster, words) => apply_trade(load_rules(squad), roster, parse_trade(words))
   }
 }
 

@@ -1,5 +1,7 @@
 // These tests run the real main on a simulated machine, which starts with the files in example/.
-import server/scenarios { CommandResult, run_command, write_file }
+import server/scenarios {
+  CommandResult, check_all_or_nothing, check_concurrent, read_file, run_command, write_file,
+}
 import ./swaps/samples { example_roster, example_squad }
 
 fn with_example(scene: fn()) {
@@ -78,5 +80,72 @@ test "bad input exits with 2" with scenarios {
     write_file("roster", example_roster.replace("Eli", "Zed"))
     expect run_command("list squad roster")
       == unusable("roster: shift wed-day: Zed isn't in the squad")
+  })
+}
+
+fn refused(reason: Str) -> CommandResult {
+  CommandResult { exit_code: 1, stderr: "swaps: trade refused: {reason}\n" }
+}
+
+test "a listed trade is applied, and only once" with scenarios {
+  with_example(() => {
+    (words, some(moves)) = circle.cut('\n') else panic("a listing has several lines")
+    expect run_command("apply squad roster {words}")
+      == CommandResult { stdout: "Applied:\n{moves}" }
+    expect run_command("check squad roster").exit_code == 0
+    expect run_command("list squad roster").stdout == drivers_swap
+    expect run_command("apply squad roster {words}") == refused("Ann isn't on mon-day")
+  })
+}
+
+test "a trade that's refused or misspelled leaves the file as it was" with scenarios {
+  with_example(() => {
+    for (words, reason) in [
+      (
+        "Cy fri-day Fay mon-day",
+        "in the roster it would leave, Fay has too little rest between fri-night and fri-day",
+      ),
+      ("Ann mon-day Bob wed-day", "Bob hasn't accepted mon-day for wed-day"),
+      ("Ann mon-day Eli wed-day", "Eli hasn't offered wed-day"),
+    ] {
+      expect run_command("apply squad roster {words}") == refused(reason)
+    }
+
+    for words in ["", "Ann mon-day", "Ann mon-day Bob", "Dee mon-day Dee fri-night"] {
+      expect run_command("apply squad roster {words}").exit_code == 2
+    }
+
+    expect run_command("apply squad x Dee fri-night Gus wed-day")
+      == unusable("x: no such file or folder")
+    expect read_file("roster") == example_roster and read_file("x") is none
+  })
+}
+
+test "a fault elsewhere doesn't stop a trade" with scenarios {
+  with_example(() => {
+    write_file("squad", example_squad.replace(`"Cy": ["medic"]`, `"Cy": []`))
+    expect run_command("apply squad roster Dee fri-night Gus wed-day").exit_code == 0
+  })
+}
+
+test "whatever fails, the roster is the old one or the new one" with scenarios {
+  with_example(() => check_all_or_nothing("apply squad roster Ann mon-day Bob wed-day Cy fri-day"))
+}
+
+// With no minimum rest, Cy and Fay can swap, which competes with the circle for Cy's seat.
+table Concurrent | arguments: Str {
+  circle         | "apply squad roster Ann mon-day Bob wed-day Cy fri-day"
+  rival          | "apply squad roster Cy fri-day Fay mon-day"
+  unrelated      | "apply squad roster Dee fri-night Gus wed-day"
+  list           | "list squad roster"
+}
+
+test "two commands at once act as if one ran after the other" (
+  first: Concurrent,
+  second: Concurrent,
+) with scenarios {
+  with_example(() => {
+    write_file("squad", example_squad.replace("11h", "0h"))
+    check_concurrent(first.arguments, second.arguments)
   })
 }

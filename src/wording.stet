@@ -1,13 +1,23 @@
 // Puts trades, faults and refusals into words for the coordinator.
 import shlex
 import ./swaps/roster { Fault }
-import ./swaps/trade { Trade }
+import ./swaps/trade { Refusal, Trade }
 
 pub fn fault(found: Fault) -> Text {
   match found {
     :short_rest(volunteer, first, second) =>
       "{volunteer} has too little rest between {first} and {second}"
     :lacks_mix(shift) => "{shift} lacks its required mix"
+  }
+}
+
+pub fn refusal(reason: Refusal) -> Text {
+  match reason {
+    :not_on_shift(seat) => "{seat.volunteer} isn't on {seat.shift}"
+    :not_offered(seat) => "{seat.volunteer} hasn't offered {seat.shift}"
+    :not_accepted(seat, wanted) => "{seat.volunteer} hasn't accepted {wanted} for {seat.shift}"
+    :already_on_shift(seat) => "{seat.volunteer} is already on {seat.shift}"
+    :would_leave(found) => "in the roster it would leave, {fault(found)}"
   }
 }
 

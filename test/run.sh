@@ -23,6 +23,16 @@ expect_exit 0 "$PROGRAM" check squad.json roster.json
 expect_exit 0 "$PROGRAM" list squad.json roster.json
 expect_text out 'Ann mon-day Bob wed-day Cy fri-day'
 
+# A listed trade can be pasted into a shell, however odd its names are.
+for file in squad.json roster.json; do
+  sed "s/Dee/Dée O'Neil/g; s/fri-night/-late \$x/g" $file > odd-$file
+done
+expect_exit 0 "$PROGRAM" list odd-squad.json odd-roster.json
+eval "set -- $(head -n 1 out)"
+expect_exit 0 "$PROGRAM" apply odd-squad.json odd-roster.json "$@"
+expect_text out 'Gus gives up wed-day and takes -late $x'
+expect_exit 1 "$PROGRAM" apply odd-squad.json odd-roster.json "$@"
+
 expect_exit 2 "$PROGRAM" list squad.json missing
 expect_text err 'no such file or folder'
 
