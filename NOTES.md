@@ -15,3 +15,11 @@
 
 ## Other rules
 - A gap of exactly the minimum rest is enough.
+- A crew may have more people than its mix has positions. Positions aren't assigned, so a trade may rely on someone who stays changing from driver to medic.
+- Nobody can take a place on a shift that they're already on.
+- Circles in which the same people give up and take the same shifts are one trade.
+- An offer of a shift that its volunteer doesn't work is ignored, and stays in the file. It counts again if they get that shift.
+- Names are matched exactly, and can't be blank or have control characters. Two volunteers' names can't differ only in case or in the spaces around them.
+- A file is refused if it has an unknown field, names an unknown volunteer, shift or mix, or repeats a shift, an offer or a member of a crew.
+- `apply` reformats the roster file, but keeps its order and the way its times were written.
+- If the disk fails while `apply` saves, the trade may still have been made, in full. Running it again either makes it or is refused.
