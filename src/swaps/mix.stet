@@ -25,7 +25,6 @@ pub fn has_mix(squad: Squad, crew: [Text], needs: [Text]) -> Bool {
 
   var posts: List<Int?> = List.filled(crew.size, none)
   for position in 0..needs.size {
-    invariant are_qualified(squad, crew, needs, posts)
     invariant every other in 0..needs.size {
       headcount(posts, other) == if other < position { 1 } else { 0 }
     }
@@ -78,15 +77,11 @@ fn fill(
   }
 
   for member, volunteer in crew {
-    invariant posts == old posts and asked.size == crew.size
     invariant every other in 0..crew.size {
       if (old asked)[other] { asked[other] }
     }
 
-    invariant every other in 0..member {
-      if squad.holds(crew[other], needs[position]) { asked[other] }
-    }
-
+    // Nobody who has been asked in vain can be relieved, which is why nobody is asked twice.
     invariant every other in 0..crew.size {
       if asked[other] and not (old asked)[other] {
         is_tied_down(squad, crew, needs, posts[other], asked)

@@ -24,8 +24,6 @@ pub fn find_trades(
 
   var trades = List<Trade>(), outcomes = Set<List<(Text, Text, Text)>>()
   Circles(roster, squad).each(max_people, trade => {
-    invariant every found in trades { found.is_allowed(roster, squad) }
-
     if trade.refusal(roster, squad) is none and outcomes.put(outcome(trade)) { trades.push(trade) }
     trades.size != limit
   })

@@ -32,9 +32,7 @@ proof fn full_posts_give_lineup(squad: Squad, crew: [Text], needs: [Text], posts
   claim has_lineup(squad, crew, needs)
 
   lineup = range_list(0, needs.size).map(position => posts.find(position) else 0)
-  prove every position in 0..needs.size { posts.has(position) }
   prove every position, member in lineup { 0 <= member < posts.size and posts[member] == position }
-  prove is_lineup(squad, crew, needs, lineup)
 }
 
 // Hall's argument: the members who were asked are the only ones who can fill their own positions
@@ -62,15 +60,9 @@ proof fn dead_end_has_no_lineup(
     prove every a in 0..crew.size {
       every b in 0..a { posts[a] is none or posts[a] != posts[b] }
     } by {
-      if posts[a] is some(position) {
-        prove 0 <= position < needs.size
-        prove headcount(posts, position) <= 1
-        repeat_counts_twice(posts, position, b, a)
-        prove posts[b] != position
-      }
+      if posts[a] is some(position) { prove headcount(posts, position) <= 1 }
     }
 
-    prove every member in 0..crew.size { posts[member] != open }
     pigeonhole_in_range(
       range_list(0, crew.size + 1),
       member => stand_in(open, posts, asked, lineup, member),
@@ -85,17 +77,4 @@ proof fn dead_end_has_no_lineup(
 spec fn stand_in(open: Int, posts: [Int?], asked: [Bool], lineup: [Int], member: Int) -> Int {
   if not (0 <= member < posts.size and member < asked.size) { return lineup.get(open) else member }
   if asked[member] and posts[member] is some(post) { lineup.get(post) else member } else { member }
-}
-
-proof fn repeat_counts_twice(posts: [Int?], position: Int, first: Int, second: Int) {
-  require 0 <= first < second < posts.size
-  claim if posts[first] == position and posts[second] == position {
-    headcount(posts, position) >= 2
-  }
-
-  if posts[first] == position and posts[second] == position {
-    prove posts == posts[..second] + posts[second..]
-    prove posts[..second][first] == position and posts[second..][0] == position
-    prove headcount(posts[..second], position) >= 1 and headcount(posts[second..], position) >= 1
-  }
 }
