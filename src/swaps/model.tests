@@ -166,3 +166,14 @@ test "they agree on long circles, and on those that pass through a shift twice" 
   expect circles.count(circle => circle.size == 6) >= 10
   expect circles.count(circle => Set.of(circle.map(offer => offer.gives)).size < circle.size) >= 100
 }
+
+// `list` always has a limit, unless it's given --all.
+test "a search with a limit gives the model's best trades" (seed: u64, max_people: SmallCircle) {
+  world = World(seed)
+  roster = world.as_roster()
+  ranked = world.circles(max_people).map(circle => as_trade(circle))
+  for limit in 1..=ranked.size + 1 {
+    expect search.find_trades(roster, world.as_squad(), max_people, limit)
+      == ranked.first_items(limit)
+  }
+}
