@@ -1,7 +1,7 @@
 // Compares the library with a slow model, which tries every circle and every lineup. The model is
 // written from the spec's words, on plain numbers, and calls nothing of the library's.
 import random
-import ./roster { Hours, Roster, Seat, Shift }
+import ./roster { Fault, Hours, Roster, Seat, Shift }
 import ./search
 import ./squad { Squad }
 import ./trade { Trade }
@@ -63,6 +63,22 @@ fn World.is_rested(self, person: Int) -> Bool {
   }
 
   true
+}
+
+// Each shift that can't be filled, and each pair of shifts that has one person in the same hour.
+fn World.faults(self) -> List<Fault> {
+  var faults = List<Fault>()
+  for id, duty in @duties {
+    if not @can_fill(duty.needs, duty.crew) { faults.push(:lacks_mix("{id}")) }
+    for other_id, other in @duties[..id] {
+      pair = World { ..self, duties: [other, duty] }
+      for person in 0..people {
+        if not pair.is_rested(person) { faults.push(:short_rest("{person}", "{other_id}", "{id}")) }
+      }
+    }
+  }
+
+  faults
 }
 
 // The world that the circle leaves, or none if it isn't allowed.
@@ -176,4 +192,10 @@ test "a search with a limit gives the model's best trades" (seed: u64, max_peopl
     expect search.find_trades(roster, world.as_squad(), max_people, limit)
       == ranked.first_items(limit)
   }
+}
+
+test "the faults are the model's, each once" (seed: u64) {
+  world = World(seed)
+  faults = world.as_roster().faults(world.as_squad())
+  expect faults.sorted_by(fault => "{fault}") == world.faults().sorted_by(fault => "{fault}")
 }

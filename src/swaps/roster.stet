@@ -53,14 +53,49 @@ pub spec fn Roster.is_sound(self, squad: Squad) -> Bool {
     and every id, _ in @shifts { @is_staffed(squad, id) }
 }
 
+// What the fault says is true of this roster.
+pub spec fn Roster.has_fault(self, squad: Squad, fault: Fault) -> Bool {
+  match fault {
+    :lacks_mix(id) => @shifts.has(id) and not @is_staffed(squad, id)
+    :short_rest(volunteer, first, second) => @works(volunteer, first)
+      and @works(volunteer, second)
+      and @are_too_close(squad, first, second)
+  }
+}
+
+// These are two shifts, and neither starts a full rest after the other ends.
+pub spec fn Roster.are_too_close(self, squad: Squad, first: Text, second: Text) -> Bool {
+  first != second
+    and @shifts.get(first) is some(one)
+    and @shifts.get(second) is some(other)
+    and other.hours.start - one.hours.end < squad.min_rest
+    and one.hours.start - other.hours.end < squad.min_rest
+}
+
+// The list has the fault, which may name a short rest's two shifts in either order.
+pub spec fn reports(faults: [Fault], fault: Fault) -> Bool {
+  faults.has(fault) or match fault {
+    :lacks_mix(_) => false
+    :short_rest(volunteer, first, second) => faults.has(:short_rest(volunteer, second, first))
+  }
+}
+
 // Lists each shift that lacks its mix, and then each pair of shifts that costs someone their rest.
 pub fn Roster.faults(self, squad: Squad) -> List<Fault> {
+  claim every fault in result { @has_fault(squad, fault) }
+  claim every fault: Fault {
+    if @has_fault(squad, fault) { reports(result, fault) }
+  }
+
   claim result.is_empty() == @is_sound(squad)
 
   var faults = List<Fault>(), volunteers = Set<Text>()
   for id, shift in @shifts {
-    invariant faults.is_empty()
-      == every done, _ in @shifts { _rest.has(done) or @is_staffed(squad, done) }
+    invariant every fault in faults { @has_fault(squad, fault) }
+    invariant every done, _ in @shifts {
+      _rest.has(done) or @is_staffed(squad, done) or faults.has(:lacks_mix(done))
+    }
+
     invariant every done, seen in @shifts {
       _rest.has(done) or every member in seen.crew { volunteers.has(member) }
     }
@@ -69,15 +104,35 @@ pub fn Roster.faults(self, squad: Squad) -> List<Fault> {
     volunteers.extend(shift.crew)
   }
 
-  spec is_staffed = faults.is_empty()
   for volunteer in volunteers {
-    invariant faults.is_empty()
-      == (is_staffed and every done in volunteers { _rest.has(done) or @is_rested(squad, done) })
+    invariant every fault in faults { @has_fault(squad, fault) }
+    invariant every fault: Fault {
+      if @has_fault(squad, fault) {
+        reports(faults, fault) or (fault is :short_rest(tired, _, _) and _rest.has(tired))
+      }
+    }
 
     faults += @rest_faults(squad, volunteer, @shifts_of(volunteer))
   }
 
+  proof sound_means_faultless(self, squad)
   faults
+}
+
+proof fn sound_means_faultless(roster: Roster, squad: Squad) {
+  claim roster.is_sound(squad) == every fault: Fault { not roster.has_fault(squad, fault) }
+
+  prove every id, _ in roster.shifts {
+    roster.is_staffed(squad, id) or roster.has_fault(squad, :lacks_mix(id))
+  }
+
+  prove every volunteer: Text {
+    roster.is_rested(squad, volunteer) or any first, _ in roster.shifts {
+      any second, _ in roster.shifts {
+        roster.has_fault(squad, :short_rest(volunteer, first, second))
+      }
+    }
+  }
 }
 
 pub fn Roster.shifts_of(self, volunteer: Str) -> List<Text> {
@@ -94,6 +149,13 @@ pub fn Roster.shifts_of(self, volunteer: Str) -> List<Text> {
 // The rests that would be too short if the volunteer worked exactly these shifts.
 internal fn Roster.rest_faults(self, squad: Squad, volunteer: Str, ids: [Text]) -> List<Fault> {
   proved require every id in ids { @shifts.has(id) }
+  claim every fault in result { @is_short_rest_among(squad, volunteer, ids, fault) }
+  claim every a in ids {
+    every b in ids {
+      if @are_too_close(squad, a, b) { reports(result, :short_rest(volunteer, a, b)) }
+    }
+  }
+
   claim result.is_empty() == every a in ids {
     every b in ids {
       a == b or @shifts[a].hours.is_clear_of(@shifts[b].hours, squad.min_rest)
@@ -103,18 +165,24 @@ internal fn Roster.rest_faults(self, squad: Squad, volunteer: Str, ids: [Text]) 
   hours = ids.map(id => @shifts[id].hours)
   var faults = List<Fault>()
   for second in 0..ids.size {
-    invariant faults.is_empty() == every b in 0..second {
+    invariant every fault in faults { @is_short_rest_among(squad, volunteer, ids, fault) }
+    invariant every b in 0..second {
       every a in 0..b {
-        ids[a] == ids[b] or hours[a].is_clear_of(hours[b], squad.min_rest)
+        if @are_too_close(squad, ids[a], ids[b]) {
+          faults.has(:short_rest(volunteer, ids[a], ids[b]))
+        }
       }
     }
 
-    spec was_empty = faults.is_empty()
+    spec earlier = faults
     for first in 0..second {
-      invariant faults.is_empty()
-        == (was_empty and every a in 0..first {
-          ids[a] == ids[second] or hours[a].is_clear_of(hours[second], squad.min_rest)
-        })
+      invariant every fault in faults { @is_short_rest_among(squad, volunteer, ids, fault) }
+      invariant every fault in earlier { faults.has(fault) }
+      invariant every a in 0..first {
+        if @are_too_close(squad, ids[a], ids[second]) {
+          faults.has(:short_rest(volunteer, ids[a], ids[second]))
+        }
+      }
 
       if not hours[first].is_clear_of(hours[second], squad.min_rest) and ids[first] != ids[second] {
         faults.push(:short_rest(volunteer, ids[first], ids[second]))
@@ -123,6 +191,20 @@ internal fn Roster.rest_faults(self, squad: Squad, volunteer: Str, ids: [Text]) 
   }
 
   faults
+}
+
+internal spec fn Roster.is_short_rest_among(
+  self,
+  squad: Squad,
+  volunteer: Str,
+  ids: [Text],
+  fault: Fault,
+) -> Bool {
+  fault is :short_rest(tired, first, second)
+    and tired == volunteer
+    and ids.has(first)
+    and ids.has(second)
+    and @are_too_close(squad, first, second)
 }
 
 internal fn Hours.is_clear_of(self, other: Hours, rest: Duration) -> Bool {
