@@ -121,6 +121,23 @@ test "a trade that's refused or misspelled leaves the file as it was" with scena
   })
 }
 
+test "a refusal names the shift that someone is already on, or that would lack its mix"
+    with scenarios {
+  with_example(() => {
+    write_file(
+      "roster",
+      example_roster.replace(`"accepts": ["fri-day"]`, `"accepts": ["fri-night"]`),
+    )
+    expect run_command("apply squad roster Fay mon-day Dee fri-night")
+      == refused("Fay is already on fri-night")
+
+    write_file("roster", example_roster)
+    write_file("squad", example_squad.replace(`"Gus": ["driver"]`, `"Gus": ["medic"]`))
+    expect run_command("apply squad roster Gus wed-day Dee fri-night")
+      == refused("in the roster it would leave, fri-night lacks its required mix")
+  })
+}
+
 test "a fault elsewhere doesn't stop a trade" with scenarios {
   with_example(() => {
     write_file("squad", example_squad.replace(`"Cy": ["medic"]`, `"Cy": []`))

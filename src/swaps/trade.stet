@@ -72,9 +72,47 @@ pub spec fn Trade.is_allowed(self, roster: Roster, squad: Squad) -> Bool {
   }
 }
 
+// What the refusal says is true, and it's about one of this trade's moves or shifts.
+pub spec fn Trade.deserves(self, roster: Roster, squad: Squad, refusal: Refusal) -> Bool {
+  any at, seat in @seats {
+    if refusal is :would_leave(:lacks_mix(id)) {
+      id == seat.shift and roster.shifts.has(id) and not @would_staff(roster, squad, id)
+    } else {
+      move_deserves(roster, squad, seat, @destination(at), refusal)
+    }
+  }
+}
+
+// What the refusal says is true of one volunteer's move from this seat to the destination.
+pub spec fn move_deserves(
+  roster: Roster,
+  squad: Squad,
+  seat: Seat,
+  destination: Str,
+  refusal: Refusal,
+) -> Bool {
+  match refusal {
+    :not_on_shift(named) => named == seat and not roster.works(seat.volunteer, seat.shift)
+    :not_offered(named) => named == seat and not roster.offers.has(seat)
+    :not_accepted(named, wanted) => named == seat
+      and wanted == destination
+      and roster.offers.get(seat) is some(accepted)
+      and not accepted.has(wanted)
+    :already_on_shift(named) => named.volunteer == seat.volunteer
+      and named.shift == destination
+      and roster.works(seat.volunteer, destination)
+    :would_leave(:short_rest(volunteer, first, second)) => volunteer == seat.volunteer
+      and would_work(roster, seat, destination, first)
+      and would_work(roster, seat, destination, second)
+      and roster.are_too_close(squad, first, second)
+    :would_leave(:lacks_mix(_)) => false  // That depends on the whole trade.
+  }
+}
+
 // Says why the trade can't be made, or returns none if it can.
 pub fn Trade.refusal(self, roster: Roster, squad: Squad) -> Refusal? {
   claim (result is none) == @is_allowed(roster, squad)
+  claim if result is some(refusal) { @deserves(roster, squad, refusal) }
 
   if @seats.first_where(seat => not roster.works(seat.volunteer, seat.shift)) is some(lost) {
     return :not_on_shift(lost)
@@ -97,6 +135,7 @@ internal fn move_refusal(roster: Roster, squad: Squad, seat: Seat, destination: 
       and offer.has(destination)
       and not roster.works(seat.volunteer, destination)
       and would_rest(roster, squad, seat, destination))
+  claim if result is some(refusal) { move_deserves(roster, squad, seat, destination, refusal) }
 
   accepted = roster.offers.get(seat) else return :not_offered(seat)
   if not accepted.has(destination) { return :not_accepted(seat, destination) }
@@ -134,6 +173,7 @@ pub spec fn Trade.leads_to(self, before: Roster, after: Roster) -> Bool {
 pub fn Trade.apply(self, edit roster: Roster, squad: Squad) fails Refusal {
   claim succeeds == @is_allowed(old roster, squad)
   claim if fails { identical(roster, old roster) }
+  claim if fails refusal { @deserves(old roster, squad, refusal) }
   claim if succeeds { @leads_to(old roster, roster) }
   claim if succeeds {
     every seat: Seat {
@@ -201,4 +241,18 @@ pub proof fn judgment_is_of_the_result(trade: Trade, before: Roster, after: Rost
   prove every seat in trade.seats {
     trade.would_staff(before, squad, seat.shift) == after.is_staffed(squad, seat.shift)
   }
+}
+
+// The fault that an agreed trade is refused for is one that `check` would find once it was made.
+pub proof fn predicted_fault_is_real(
+  trade: Trade,
+  before: Roster,
+  after: Roster,
+  squad: Squad,
+  fault: Fault,
+) {
+  require trade.is_agreed(before), trade.leads_to(before, after)
+  claim if trade.deserves(before, squad, :would_leave(fault)) { after.has_fault(squad, fault) }
+
+  moves_only_the_traders(trade, before, after)
 }
