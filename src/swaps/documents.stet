@@ -8,6 +8,8 @@ import ./roster { Crew, Hours, Roster, Seat, Shift }
 import ./squad { Squad }
 import ./trade { Refusal, Trade }
 
+part meaning
+
 // Names are printed, and typed back in to choose a trade.
 type Name = Text where is_name(it), "can't be blank or have control characters"
 
@@ -38,6 +40,8 @@ pub data Invalid { reason: Text }
 fn invalid(reason: Str) -> Invalid { Invalid { reason } }
 
 pub fn read_rules(source: Str) -> Rules fails Invalid {
+  claim if succeeds { decode<SquadDocument>(source).describes(result) }
+
   document = decode<SquadDocument>(source)
   min_rest = time.parse_duration(document.min_rest)
     else fail invalid("min_rest must be a length of time, such as 11h or 10h30m")
@@ -45,6 +49,10 @@ pub fn read_rules(source: Str) -> Rules fails Invalid {
 
   var qualifications = Map<Text, Set<Text>>(), name_keys = Set<Text>()
   for name, held in document.volunteers {
+    invariant every done, listed in document.volunteers {
+      _rest.has(done) or (qualifications.get(done) is some(read) and has_just(read, listed))
+    }
+
     // One person under two spellings could lose their rest, or fill two positions.
     if not name_keys.add(unicode.name_key(name)) {
       fail invalid("volunteer {name} is listed twice")
@@ -54,11 +62,28 @@ pub fn read_rules(source: Str) -> Rules fails Invalid {
   }
 
   var mixes = Map<Text, List<Text>>()
-  for name, needs in document.mixes { mixes[name] = as_texts(needs) }
-  Rules { squad: Squad { qualifications, min_rest }, mixes }
+  for name, needs in document.mixes {
+    invariant every done, listed in document.mixes {
+      _rest.has(done) or (mixes.get(done) is some(read) and read == listed)
+    }
+
+    mixes[name] = as_texts(needs)
+  }
+
+  rules = Rules { squad: Squad { qualifications, min_rest }, mixes }
+  prove every name, _ in rules.squad.qualifications {
+    is_name(name) and document.volunteers.has(name)
+  }
+
+  prove every name, _ in rules.mixes { is_name(name) and document.mixes.has(name) }
+  prove document.describes(rules)
+  rules
 }
 
 pub fn read_roster(source: Str, rules: Rules) -> Roster fails Invalid {
+  claim succeeds == (decode<RosterDocument>(source) returns document and document.is_valid(rules))
+  claim if succeeds { decode<RosterDocument>(source).describes(result, rules) }
+
   decode<RosterDocument>(source).roster(rules)
 }
 
@@ -76,13 +101,27 @@ pub fn apply_trade(source: Str, rules: Rules, trade: Trade) -> Text fails Invali
 }
 
 fn RosterDocument.roster(self, rules: Rules) -> Roster fails Invalid {
+  claim succeeds == @is_valid(rules)
+  claim if succeeds { @describes(result, rules) }
+
   var shifts = Map<Text, Shift>(), offers = Map<Seat, Set<Text>>()
-  for entry in @shifts {
+  for at, entry in @shifts {
+    invariant lists_shifts(@shifts[..at], shifts, rules)
+    invariant every done in @shifts[..at] { done.is_valid(rules) }
+
     if shifts.has(entry.id) { fail invalid("shift {entry.id} is listed twice") }
     shifts[entry.id] = entry.shift(rules) catch e { fail invalid("shift {entry.id}: {e.reason}") }
   }
 
-  for entry in @offers {
+  prove every id: Text { shifts.has(id) == @has_shift(id) }
+  for at, entry in @offers {
+    invariant lists_offers(@offers[..at], offers)
+    invariant every done in @offers[..at] {
+      rules.squad.qualifications.has(done.volunteer)
+        and shifts.has(done.shift)
+        and every id in done.accepts { shifts.has(id) }
+    }
+
     offer = "{entry.volunteer}'s offer of {entry.shift}"
     if offers.has(entry.seat()) { fail invalid("{offer} is listed twice") }
     if not rules.squad.qualifications.has(entry.volunteer) {
@@ -101,6 +140,9 @@ fn RosterDocument.roster(self, rules: Rules) -> Roster fails Invalid {
 }
 
 fn ShiftEntry.shift(self, rules: Rules) -> Shift fails Invalid {
+  claim succeeds == @is_valid(rules)
+  claim if succeeds { @describes(result, rules) }
+
   start = read_time(@start)
   end = read_time(@end)
   if end <= start { fail invalid("it must end after it starts") }
@@ -122,7 +164,11 @@ fn read_time(text: Str) -> Moment fails Invalid {
   time.parse(text) else fail invalid("{text} isn't a time such as 2027-02-01T07:00:00-05:00")
 }
 
-fn as_texts(names: [Name]) -> List<Text> { names.map(name => "{name}") }
+fn as_texts(names: [Name]) -> List<Text> {
+  claim result == names
+
+  names.map(name => "{name}")
+}
 
 // This is strict, so that a misspelled field is neither ignored nor lost by the next save.
 fn decode<T: Json + Owned>(source: Str) -> T fails Invalid {
