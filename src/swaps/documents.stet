@@ -8,7 +8,7 @@ import ./roster { Crew, Hours, Roster, Seat, Shift }
 import ./squad { Squad }
 import ./trade { Refusal, Trade }
 
-part meaning
+part meaning, proofs/documents
 
 // Names are printed, and typed back in to choose a trade.
 type Name = Text where is_name(it), "can't be blank or have control characters"
@@ -89,15 +89,59 @@ pub fn read_roster(source: Str, rules: Rules) -> Roster fails Invalid {
 
 // Returns the roster document as it is after the trade.
 pub fn apply_trade(source: Str, rules: Rules, trade: Trade) -> Text fails Invalid | Refusal {
-  claim if succeeds { trade.is_allowed(read_roster(source, rules), rules.squad) }
+  claim succeeds
+    == (read_roster(source, rules) returns before and trade.is_allowed(before, rules.squad))
+  claim if fails Refusal(refusal) {
+    trade.deserves(read_roster(source, rules), rules.squad, refusal)
+  }
+
+  // The text can be read again, and what's read is the traded roster.
+  claim if succeeds { (read_roster(result, rules) never fails _) }
+  claim if succeeds and read_roster(result, rules) returns after {
+    trade.leads_to(read_roster(source, rules), after)
+      and trade.keeps_other_offers(read_roster(source, rules), after)
+  }
+
+  // Nothing else changes, not even the order of a list or the way that a time was written.
+  claim if succeeds and decode<RosterDocument>(result) returns saved {
+    decode<RosterDocument>(source).becomes(saved, trade)
+  }
 
   var roster = read_roster(source, rules)
+  spec before = roster
   trade.apply(edit roster, rules.squad)
 
   var document = decode<RosterDocument>(source)
+  spec was = document
   for edit entry in document.shifts { entry.crew = roster.shifts[entry.id].crew }
   document.offers.retain(entry => roster.offers.has(entry.seat()))
-  json.pretty(json.encode(document)) + "\n"
+  prove every entry in was.offers { before.offers.has(entry.seat()) }
+  proof filter_same(
+    was.offers,
+    entry => roster.offers.has(entry.seat()),
+    entry => not trade.seats.has(entry.seat()),
+  )
+  prove was.becomes(document, trade)
+  proof stays_valid(was, document, trade, before, roster, rules)
+  prove every after: Roster {
+    if document.describes(after, rules) {
+      trade.leads_to(before, after) and trade.keeps_other_offers(before, after)
+    }
+  } by {
+    describes_the_traded_roster(was, document, trade, before, after, rules)
+  }
+
+  document.text()
+}
+
+fn RosterDocument.text(self) -> Text {
+  claim json.means_strictly(json.unmarked(result), self) and is_utf8(json.unmarked(result))
+
+  text = json.pretty(json.encode(self)) + "\n"
+
+  // The strict reader would refuse this, and json's own claims don't rule it out.
+  if json.has_lone_surrogate(text) { panic("json wrote half of a surrogate pair") }
+  text
 }
 
 fn RosterDocument.roster(self, rules: Rules) -> Roster fails Invalid {
@@ -115,7 +159,7 @@ fn RosterDocument.roster(self, rules: Rules) -> Roster fails Invalid {
 
   prove every id: Text { shifts.has(id) == @has_shift(id) }
   for at, entry in @offers {
-    invariant lists_offers(@offers[..at], offers)
+    invariant lists_offers(@offers[..at], offers.entry_list())
     invariant every done in @offers[..at] {
       rules.squad.qualifications.has(done.volunteer)
         and shifts.has(done.shift)

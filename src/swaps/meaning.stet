@@ -43,7 +43,7 @@ spec fn ShiftEntry.is_valid(self, rules: Rules) -> Bool {
 
 // The roster has the document's shifts and offers, in the same order, and no others.
 spec fn RosterDocument.describes(self, roster: Roster, rules: Rules) -> Bool {
-  lists_shifts(@shifts, roster.shifts, rules) and lists_offers(@offers, roster.offers)
+  lists_shifts(@shifts, roster.shifts, rules) and lists_offers(@offers, roster.offers.entry_list())
 }
 
 spec fn lists_shifts(entries: [ShiftEntry], shifts: Map<Text, Shift>, rules: Rules) -> Bool {
@@ -53,11 +53,10 @@ spec fn lists_shifts(entries: [ShiftEntry], shifts: Map<Text, Shift>, rules: Rul
   }
 }
 
-spec fn lists_offers(entries: [OfferEntry], offers: Map<Seat, Set<Text>>) -> Bool {
+spec fn lists_offers(entries: [OfferEntry], offers: [MapEntry<Seat, Set<Text>>]) -> Bool {
   offers.size == entries.size and every at, entry in entries {
-    offers.entry_list()[at].key == entry.seat() and every id: Text {
-      offers.entry_list()[at].value.has(id) == entry.accepts.has(id)
-    }
+    offers[at].key == entry.seat()
+      and every id: Text { offers[at].value.has(id) == entry.accepts.has(id) }
   }
 }
 
@@ -66,4 +65,14 @@ spec fn ShiftEntry.describes(self, shift: Shift, rules: Rules) -> Bool {
     and time.parse(@end) == shift.hours.end
     and rules.mixes.get(@mix) == shift.needs
     and @crew == shift.crew
+}
+
+// `after` is this document with everyone in the trade moved, and without the offers that it used.
+spec fn RosterDocument.becomes(self, after: RosterDocument, trade: Trade) -> Bool {
+  after.offers == @offers.filter(entry => not trade.seats.has(entry.seat()))
+    and after.shifts.size == @shifts.size
+    and every at, was in @shifts {
+      after.shifts[at] == ShiftEntry { ..was, crew: after.shifts[at].crew }
+        and after.shifts[at].crew == was.crew.map(member => trade.successor(member, was.id))
+    }
 }

@@ -27,7 +27,7 @@ pub fn Trade.destination(self, at: Int) -> Str {
 }
 
 // Who has this volunteer's place on a shift once everyone has moved.
-fn Trade.successor(self, volunteer: Str, id: Str) -> Text {
+internal fn Trade.successor(self, volunteer: Str, id: Str) -> Text {
   at = @seats.find_where(seat => seat.volunteer == volunteer and seat.shift == id)
     else return volunteer
   @seats[if at == 0 { @seats.size - 1 } else { at - 1 }].volunteer
@@ -168,13 +168,24 @@ pub spec fn Trade.leads_to(self, before: Roster, after: Roster) -> Bool {
   }
 }
 
+// `after` has the offers that the trade doesn't use, as they were and in the same order.
+pub spec fn Trade.keeps_other_offers(self, before: Roster, after: Roster) -> Bool {
+  kept = before.offers.entry_list().filter(offer => not @seats.has(offer.key))
+  after.offers.size == kept.size and every at, offer in after.offers.entry_list() {
+    offer.key == kept[at].key and offer.value == kept[at].value
+  }
+}
+
 // Checks the trade against the roster as it is now. Then it moves everyone and removes the offers
 // that were used, or else fails and changes nothing.
 pub fn Trade.apply(self, edit roster: Roster, squad: Squad) fails Refusal {
   claim succeeds == @is_allowed(old roster, squad)
   claim if fails { identical(roster, old roster) }
   claim if fails refusal { @deserves(old roster, squad, refusal) }
-  claim if succeeds { @leads_to(old roster, roster) }
+  claim if succeeds {
+    @leads_to(old roster, roster) and @keeps_other_offers(old roster, roster)
+  }
+
   claim if succeeds {
     every seat: Seat {
       if @seats.has(seat) {
