@@ -1,7 +1,9 @@
 // These tests run the real main on a simulated machine, which starts with the files in example/.
+import json
 import server/scenarios {
   CommandResult, check_all_or_nothing, check_concurrent, read_file, run_command, write_file,
 }
+import ./swaps/model { Offer, World }
 import ./swaps/samples { example_roster, example_squad }
 
 fn with_example(scene: fn()) {
@@ -142,6 +144,68 @@ test "a fault elsewhere doesn't stop a trade" with scenarios {
   with_example(() => {
     write_file("squad", example_squad.replace(`"Cy": ["medic"]`, `"Cy": []`))
     expect run_command("apply squad roster Dee fri-night Gus wed-day").exit_code == 0
+  })
+}
+
+fn words_for(offers: [Offer]) -> Text {
+  offers.map(offer => "{offer.person} {offer.gives}").join(" ")
+}
+
+fn moves_for(offers: [Offer]) -> Text {
+  var lines = ""
+  for at, offer in offers {
+    taken = offers[(at + 1) % offers.size].gives
+    lines.add("  {offer.person} gives up {offer.gives} and takes {taken}\n")
+  }
+
+  lines
+}
+
+fn expect_faults_of(world: World) {
+  faults = world.faults().map(fault => wording.fault(fault))
+  checked = run_command("check squad roster")
+  expect checked.exit_code == if faults.is_empty() { 0 } else { 1 }
+  if not faults.is_empty() {
+    expect checked.stdout.lines().map(line => "{line}").sorted() == faults.sorted()
+  }
+}
+
+// Returns the circles that were listed.
+fn expect_listing_of(world: World) -> List<List<Offer>> {
+  ranked = world.circles(4)
+  best = copy ranked.first_items(20)
+  var expected = best.map(offers => "{words_for(offers)}\n{moves_for(offers)}").join("")
+  if ranked.is_empty() { expected.add("No trade of up to 4 people is possible.\n") }
+  if ranked.size > 20 {
+    expected.add("There are more trades. Use --top or --all to see them.\n")
+  }
+
+  listed = run_command("list squad roster")
+  expect listed.exit_code == 0 and listed.stdout == expected
+  best
+}
+
+// Every trade that's listed is tried in turn, so that many have been spoiled by then.
+test "the commands, and the file they save, agree with the model" (seed: u64) with scenarios {
+  var world = World(seed)
+  with_example(() => {
+    write_file("squad", world.squad_json())
+    write_file("roster", world.roster_json())
+    expect_faults_of(world)
+    for offers in reverse expect_listing_of(world) {
+      saved = read_file("roster")
+      applied = run_command("apply squad roster {words_for(offers)}")
+      if world.after(offers) is some(next) {
+        world = next
+        expect applied == CommandResult { stdout: "Applied:\n{moves_for(offers)}" }
+        expect read_file("roster") == json.pretty(world.roster_json()) + "\n"
+      } else {
+        expect applied.exit_code == 1 and read_file("roster") == saved
+      }
+    }
+
+    expect_faults_of(world)
+    _ = expect_listing_of(world)
   })
 }
 

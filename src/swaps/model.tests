@@ -1,14 +1,15 @@
 // Compares the library with a slow model, which tries every circle and every lineup. The model is
 // written from the spec's words, on plain numbers, and calls nothing of the library's.
 import random
+import time
 import ./roster { Fault, Hours, Roster, Seat, Shift }
 import ./search
 import ./squad { Squad }
 import ./trade { Trade }
 
 type Duty { start: Int, end: Int, needs: List<Int>, crew: List<Int> }
-type Offer { person: Int, gives: Int, accepts: List<Int> }
-type World { rest: Int, skills: List<List<Int>>, duties: List<Duty>, offers: List<Offer> }
+pub data Offer { person: Int, gives: Int, accepts: List<Int> }
+pub type World { rest: Int, skills: List<List<Int>>, duties: List<Duty>, offers: List<Offer> }
 
 const people = 7
 const duty_count = 5
@@ -24,7 +25,7 @@ fn some_of(edit rng: random.Rng, count: Int, percent: Int) -> List<Int> {
 }
 
 // These rosters are crowded, often break the rules already, and have some stale offers.
-fn World.new(seed: u64) -> World {
+pub fn World.new(seed: u64) -> World {
   var rng = random.new(seed), duties = List<Duty>(), offers = List<Offer>()
   skills = List.filled_by(people, _ => some_of(edit rng, skill_count, 65))
   for gives in 0..duty_count {
@@ -66,7 +67,7 @@ fn World.is_rested(self, person: Int) -> Bool {
 }
 
 // Each shift that can't be filled, and each pair of shifts that has one person in the same hour.
-fn World.faults(self) -> List<Fault> {
+pub fn World.faults(self) -> List<Fault> {
   var faults = List<Fault>()
   for id, duty in @duties {
     if not @can_fill(duty.needs, duty.crew) { faults.push(:lacks_mix("{id}")) }
@@ -82,7 +83,7 @@ fn World.faults(self) -> List<Fault> {
 }
 
 // The world that the circle leaves, or none if it isn't allowed.
-fn World.after(self, circle: [Offer]) -> World? {
+pub fn World.after(self, circle: [Offer]) -> World? {
   var next = copy self
   for at, offer in circle {
     taken = circle[(at + 1) % circle.size]
@@ -103,7 +104,7 @@ fn World.after(self, circle: [Offer]) -> World? {
 }
 
 // Every allowed circle in rank order, without those that do the same as an earlier one.
-fn World.circles(self, max_people: Int) -> List<List<Offer>> {
+pub fn World.circles(self, max_people: Int) -> List<List<Offer>> {
   var paths: List<List<Offer>> = @offers.map(offer => [offer])
   var circles = List<List<Offer>>(), seen = Set<List<(Int, Int, Int)>>()
   for size in 2..=max_people {
@@ -143,6 +144,40 @@ fn World.as_roster(self) -> Roster {
   }
 
   Roster { shifts, offers: Map.of(@offers, offer => (offer.seat(), Set.of(labels(offer.accepts)))) }
+}
+
+fn json_list(numbers: [Int]) -> Text { "[{numbers.map(number => "\"{number}\"").join(",")}]" }
+
+fn json_lists(lists: [List<Int>]) -> Text {
+  members = List.filled_by(lists.size, name => "\"{name}\":{json_list(lists[name])}")
+  "\{{members.join(",")}}"
+}
+
+// Each hour is written in one of four time zones.
+fn json_time(hour: Int) -> Text {
+  (offset, zone) = [(0h, "Z"), (-5h, "-05:00"), (5h + 30m, "+05:30"), (0h, ".000+00:00")][hour % 4]
+  "\"{time.format(Moment.epoch() + 1h * hour + offset)[..19]}{zone}\""
+}
+
+// Each shift has a mix of its own, with the same name.
+pub fn World.squad_json(self) -> Text {
+  mixes = json_lists(@duties.map(duty => duty.needs))
+  "\{\"min_rest\":\"{@rest}h\",\"volunteers\":{json_lists(@skills)},\"mixes\":{mixes}}"
+}
+
+pub fn World.roster_json(self) -> Text {
+  var shifts = List<Text>()
+  for id, duty in @duties {
+    hours = "\"start\":{json_time(duty.start)},\"end\":{json_time(duty.end)}"
+    shifts.push("\{\"id\":\"{id}\",{hours},\"mix\":\"{id}\",\"crew\":{json_list(duty.crew)}}")
+  }
+
+  offers = @offers.map(offer => {
+    seat = "\"volunteer\":\"{offer.person}\",\"shift\":\"{offer.gives}\""
+    "\{{seat},\"accepts\":{json_list(offer.accepts)}}"
+  })
+
+  "\{\"shifts\":[{shifts.join(",")}],\"offers\":[{offers.join(",")}]}"
 }
 
 // Lists the trades and then tries them all in turn, so that many have been spoiled by then.
