@@ -80,6 +80,8 @@ fn list_trades(rules: Rules, roster_file: cli.File, options: ListOptions) -> u8 
 }
 
 fn apply_trade(rules: Rules, roster_file: cli.File, trade: Trade) -> u8 {
+  claim before Console.print(_) { save_trade returned _ }
+
   save_trade(rules, roster_file, trade) catch e {
     match e {
       Refusal(reason) => return report(1, "trade refused: {wording.refusal(reason)}")
@@ -94,8 +96,19 @@ fn apply_trade(rules: Rules, roster_file: cli.File, trade: Trade) -> u8 {
 
 // The trade is checked inside the update, so that another run can't spoil it before it's saved.
 fn save_trade(rules: Rules, roster_file: cli.File, trade: Trade) {
+  claim never uses files except [io.update]
+  claim io.update.calls.size <= 1
+  claim if succeeds { io.update returned _ }
+
   path = roster_file.path()
   io.update(path, contents => {
+    // What's saved is what the library makes of this trade and the file's contents.
+    claim if succeeds {
+      contents is some(found)
+        and found.utf8() is some(text)
+        and result == documents.apply_trade(text, rules, trade).bytes
+    }
+
     bytes = contents else fail io.error(path, :missing)
     source = bytes.utf8() else fail io.error(path, :not_utf8)
     documents.apply_trade(source, rules, trade).into_bytes()
@@ -123,6 +136,8 @@ fn warn_of_faults(roster: Roster, rules: Rules) {
 }
 
 fn run(command: Command) -> u8 fails Unusable {
+  claim if command is not :apply(_, _, _) { save_trade never called }
+
   match command {
     :check(squad, roster) => check_roster(load_rules(squad), roster)
     :list(squad, roster, options) => list_trades(load_rules(squad), roster, options)

@@ -85,6 +85,26 @@ test "bad input exits with 2" with scenarios {
   })
 }
 
+test "apply leaves a file that it can't understand as it was" with scenarios {
+  with_example(() => {
+    apply = "apply squad roster Dee fri-night Gus wed-day"
+    mistaken = example_roster.replace("Eli", "Zed")
+    write_file("roster", mistaken)
+    expect run_command(apply) == unusable("roster: shift wed-day: Zed isn't in the squad")
+    expect read_file("roster") == mistaken
+
+    latin1 = example_roster.bytes.replace("Eli", [0xc9, 'l', 'i'])
+    write_file("roster", latin1)
+    expect run_command(apply) == unusable("roster: it isn't UTF-8 text")
+    expect scenarios.read_file_bytes("roster") == latin1
+
+    write_file("roster", example_roster)
+    write_file("squad", example_squad.replace("11h", "-1h"))
+    expect run_command(apply) == unusable("squad: min_rest can't be negative")
+    expect read_file("roster") == example_roster
+  })
+}
+
 fn refused(reason: Str) -> CommandResult {
   CommandResult { exit_code: 1, stderr: "swaps: trade refused: {reason}\n" }
 }
