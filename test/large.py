@@ -78,3 +78,9 @@ write_files(lambda name, shift: [
     if name.startswith("driver") == (shift % 2 == 0) and (other - shift) % 2 and abs(other - shift) < 60
 ])
 assert run("list") == ["No trade of up to 4 people is possible."]
+
+# The only circle has all 80 medics and nurses in it, so the search has to go that deep.
+ring = [(crew(n)[1 if n < TEAMS else 2], n) for n in range(2 * TEAMS)]
+wanted = {seat: [taken] for seat, (_, taken) in zip(ring, ring[1:] + ring[:1])}
+write_files(lambda name, shift: wanted.get((name, shift), []))
+assert list_trades("--max-people", "200") == [[word for name, n in ring for word in (name, f"s{n}")]]

@@ -1,12 +1,12 @@
 // Proposes circles of offers. It skips those that can't work, and leaves the verdict on the rest to
 // Trade.refusal.
-import graph { Graph }
 import ./roster { Roster, Seat }
+import ./shortlist { Shortlist }
 import ./squad { Squad }
 import ./trade { Trade, move_refusal }
 
 // Who could take whose seat. An offer is numbered by its place in `seats`, oldest first.
-internal type Circles { seats: List<Seat>, links: List<List<Link>>, takers: Graph }
+internal type Circles { seats: List<Seat>, links: List<List<Link>>, takers: List<List<Int>> }
 
 // A move to the seat of offer `to`. One that would leave that shift without its mix is kept, with
 // `needs_partner` set, since a second change to the same crew may restore the mix.
@@ -33,45 +33,57 @@ internal fn Circles.new(roster: Roster, squad: Squad) -> Circles {
     found
   })
 
-  takes = Graph.of_lists(links.map(from => from.map(link => link.to)))
-  Circles { seats, links, takers: takes.reversed() }
+  takers = takers_by(links)
+  Circles { seats, links, takers }
 }
 
-// Visits each circle once, starting at its oldest offer, for as long as `visit` returns true.
-// Smaller circles come first, and those of one size are in the order of their offers.
-internal fn Circles.each(self, max_people: Int, visit: fn(Trade) -> Bool) {
+// For each offer, those that have a link to it.
+fn takers_by(links: [List<Link>]) -> List<List<Int>> {
+  var takers = List.filled(links.size, List<Int>())
+  for taker, from in links {
+    for link in from { takers[link.to].push(taker) }
+  }
+
+  takers
+}
+
+// Proposes each circle once, starting at its oldest offer, until the shortlist is full. Smaller
+// circles come first, and those of one size are in the order of their offers.
+internal fn Circles.propose(self, max_people: Int, edit shortlist: Shortlist) {
   volunteers = Set.of(@seats.map(seat => seat.volunteer))
   for size in 2..=min(max_people, volunteers.size) {
     for first in 0..@seats.size {
-      if not @each_from(first, size, visit) { return }
+      var path: List<Link> = [Link { to: first, needs_partner: false }]
+      @propose_from(edit path, size, @moves_back_to(first, size), edit shortlist)
+      if shortlist.is_full() { return }
     }
   }
 }
 
-// Visits the circles of this size whose oldest offer is `first`, by a depth-first search. Returns
-// false once `visit` has.
-fn Circles.each_from(self, first: Int, size: Int, visit: fn(Trade) -> Bool) -> Bool {
-  moves_back = @moves_back_to(first, size)
-  var path: List<Link> = [Link { to: first, needs_partner: false }]
-  var tried = List.filled(size, 0)  // how many links have been tried from each step of the path
-  while not path.is_empty() {
-    depth = path.size - 1
-    link = @links[path[depth].to].get(tried[depth]) else {
-      tried[depth] = 0
-      path.truncate(depth)
-      continue
-    }
+// Proposes the circles of this size that begin with the path, by a depth-first search.
+fn Circles.propose_from(
+  self,
+  edit path: List<Link>,
+  size: Int,
+  moves_back: [Int?],
+  edit shortlist: Shortlist,
+) {
+  if path.size == size {
+    if @close(path) is some(trade) { shortlist.consider(trade) }
+    return
+  }
 
-    tried[depth] += 1
+  if path.size + @missing_partners(path) > size { return }
+
+  for link in @links[path[path.size - 1].to] {
     if not (moves_back[link.to] is some(moves) and path.size + moves <= size) { continue }
     if path.any(step => @seats[step.to].volunteer == @seats[link.to].volunteer) { continue }
 
     path.push(link)
-    if path.size == size and @close(path) is some(trade) and not visit(trade) { return false }
-    if path.size == size or path.size + @missing_partners(path) > size { path.truncate(depth + 1) }
+    @propose_from(edit path, size, moves_back, edit shortlist)
+    path.truncate(path.size - 1)
+    if shortlist.is_full() { return }
   }
-
-  true
 }
 
 // Joins the ends of a path whose last offer is one move from its first.
@@ -100,10 +112,10 @@ fn Circles.moves_back_to(self, first: Int, size: Int) -> List<Int?> {
   moves[first] = 0
   queue.push_back((first, 0))
   while queue.pop_front() is some((offer, distance)) and distance + 1 < size {
-    for taker in @takers.successors(offer) {
+    for taker in @takers[offer] {
       if taker > first and moves[taker] is none {
         moves[taker] = distance + 1
-        queue.push_back((Int(taker), distance + 1))
+        queue.push_back((taker, distance + 1))
       }
     }
   }

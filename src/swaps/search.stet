@@ -1,6 +1,7 @@
 // Finds the trades that a roster allows.
 import ./circles { Circles }
 import ./roster { Roster }
+import ./shortlist { Shortlist }
 import ./squad { Squad }
 import ./trade { Trade }
 
@@ -22,23 +23,7 @@ pub fn find_trades(
 ) -> List<Trade> {
   claim every trade in result { trade.is_allowed(roster, squad) }
 
-  var trades = List<Trade>(), outcomes = Set<List<(Text, Text, Text)>>()
-  Circles(roster, squad).each(max_people, trade => {
-    if trade.refusal(roster, squad) is none and outcomes.put(outcome(trade)) { trades.push(trade) }
-    trades.size != limit
-  })
-
-  trades
-}
-
-// Who gives up and takes which shift. Circles that pass through a shift more than once can do the
-// same thing in different orders.
-fn outcome(trade: Trade) -> List<(Text, Text, Text)> {
-  var moves = List<(Text, Text, Text)>()
-  for at, seat in trade.seats {
-    moves.push((seat.volunteer, seat.shift, trade.destination(at)))
-  }
-
-  moves.sort()
-  moves
+  var shortlist = Shortlist(roster, squad, limit)
+  Circles(roster, squad).propose(max_people, edit shortlist)
+  shortlist.trades
 }
