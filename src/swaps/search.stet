@@ -22,6 +22,9 @@ pub fn find_trades(
   limit: Limit? = none,
 ) -> List<Trade> {
   claim every trade in result { trade.is_allowed(roster, squad) }
+  claim every b in 0..result.size {
+    every a in 0..b { not result[a].has_same_moves(result[b]) }
+  }
 
   var shortlist = Shortlist(roster, squad, limit)
   Circles(roster, squad).propose(max_people, edit shortlist)

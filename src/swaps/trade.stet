@@ -26,6 +26,17 @@ pub fn Trade.destination(self, at: Int) -> Str {
   @seats[if at + 1 == @seats.size { 0 } else { at + 1 }].shift
 }
 
+// Each volunteer, the shift that they give up and the one that they take.
+pub spec fn Trade.moves(self) -> [(Text, Text, Text)] {
+  range_list(0, @seats.size)
+    .map(at => (@seats[at].volunteer, @seats[at].shift, "{@destination(at)}"))
+}
+
+// Circles count as one trade if the same people give up and take the same shifts.
+pub spec fn Trade.has_same_moves(self, other: Trade) -> Bool {
+  is_permutation(@moves(), other.moves())
+}
+
 // Who has this volunteer's place on a shift once everyone has moved.
 internal fn Trade.successor(self, volunteer: Str, id: Str) -> Text {
   at = @seats.find_where(seat => seat.volunteer == volunteer and seat.shift == id)
