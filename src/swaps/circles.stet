@@ -1,47 +1,105 @@
 // Proposes circles of offers. It skips those that can't work, and leaves the verdict on the rest to
 // Trade.refusal.
+import ./mix
 import ./roster { Roster, Seat }
 import ./shortlist { Shortlist }
 import ./squad { Squad }
-import ./trade { Trade, move_refusal }
+import ./trade { Trade, may_move, move_refusal }
+
+part proofs/links
 
 // Who could take whose seat. An offer is numbered by its place in `seats`, oldest first.
 internal type Circles { seats: List<Seat>, links: List<List<Link>>, takers: List<List<Int>> }
+  claim @links.size == @seats.size and @takers.size == @seats.size
+  claim every from in @links { are_in_order(from, @seats.size) }
+  claim every taker, from in @links {
+    every link in from { @takers.get(link.to) is some(takers) and takers.has(taker) }
+  }
 
 // A move to the seat of offer `to`. One that would leave that shift without its mix is kept, with
 // `needs_partner` set, since a second change to the same crew may restore the mix.
 type Link { to: Int, needs_partner: Bool }
 
 internal fn Circles.new(roster: Roster, squad: Squad) -> Circles {
+  claim result.describes(roster, squad)
+
   seats = roster.offers.keys().filter(seat => roster.works(seat.volunteer, seat.shift))
   var offers_of = Map<Text, List<Int>>()
-  for offer, seat in seats { offers_of.get_or_insert(seat.shift, []).push(offer) }
+  for offer, seat in seats {
+    invariant indexes_shifts(offers_of, seats[..offer])
 
-  links = seats.map(seat => {
-    var found = List<Link>()
-    for id in roster.offers[seat] {
-      offers = offers_of.get(id) else continue
-      if move_refusal(roster, squad, seat, id) is not none { continue }
-      for to in offers {
-        // allow(slow-guard): there are only two seats.
-        keeps_mix = Trade { seats: [seat, seats[to]] }.leaves_mix(roster, squad, id)
-        found.push(Link { to, needs_partner: not keeps_mix })
-      }
-    }
+    offers_of.get_or_insert(seat.shift, []).push(offer)
+  }
 
-    found.sort_by_int(link => link.to)
-    found
-  })
-
+  links = seats.map(seat => links_from(seat, seats, offers_of, roster, squad))
   takers = takers_by(links)
   Circles { seats, links, takers }
 }
 
+// The moves that the volunteer in this seat could make, in the order of the offers they lead to.
+fn links_from(
+  seat: Seat,
+  seats: [Seat],
+  offers_of: Map<Text, List<Int>>,
+  roster: Roster,
+  squad: Squad,
+) -> List<Link> {
+  proved require indexes_shifts(offers_of, seats)
+  claim are_in_order(result, seats.size)
+  claim are_links_of(seat, result, seats, roster, squad)
+
+  var found = List<Link>()
+  accepted = roster.offers[seat]
+  for id in accepted {
+    invariant every link in found { is_fair(link, seat, seats, roster, squad) }
+    invariant every to, taken in seats {
+      if may_move(roster, squad, seat, taken.shift) { _rest.has(taken.shift) or reaches(found, to) }
+    }
+
+    offers = offers_of.get(id) else continue
+    if move_refusal(roster, squad, seat, id) is not none { continue }
+
+    spec earlier = found
+    for at, to in offers {
+      invariant every link in found { is_fair(link, seat, seats, roster, squad) }
+      invariant every link in earlier { found.has(link) }
+      invariant every done in offers[..at] { reaches(found, done) }
+
+      // allow(slow-guard): there are only two seats.
+      swap = Trade { seats: [seat, seats[to]] }
+      proof only_change_decides_mix(swap, 0, roster, squad)
+      found.push(Link { to, needs_partner: not swap.leaves_mix(roster, squad, id) })
+    }
+  }
+
+  found.sort_by_int(link => link.to)
+  found
+}
+
 // For each offer, those that have a link to it.
 fn takers_by(links: [List<Link>]) -> List<List<Int>> {
+  claim result.size == links.size
+  claim every taker, from in links {
+    every link in from { result.get(link.to) is some(takers) and takers.has(taker) }
+  }
+
   var takers = List.filled(links.size, List<Int>())
   for taker, from in links {
-    for link in from { takers[link.to].push(taker) }
+    invariant every done, theirs in links[..taker] {
+      every link in theirs { takers.get(link.to) is some(listed) and listed.has(done) }
+    }
+
+    for at, link in from {
+      invariant every done, theirs in links[..taker] {
+        every other in theirs { takers.get(other.to) is some(listed) and listed.has(done) }
+      }
+
+      invariant every other in from[..at] {
+        takers.get(other.to) is some(listed) and listed.has(taker)
+      }
+
+      takers[link.to].push(taker)
+    }
   }
 
   takers

@@ -137,15 +137,19 @@ pub fn Trade.refusal(self, roster: Roster, squad: Squad) -> Refusal? {
   :would_leave(:lacks_mix(short.shift))
 }
 
+// The volunteer would give up this seat for the destination, which is new to them, and still rest.
+internal spec fn may_move(roster: Roster, squad: Squad, seat: Seat, destination: Str) -> Bool {
+  roster.offers.get(seat) is some(accepted)
+    and accepted.has(destination)
+    and not roster.works(seat.volunteer, destination)
+    and would_rest(roster, squad, seat, destination)
+}
+
 // Judges one volunteer's part in a trade. Nobody moves twice in a circle, so this doesn't depend on
 // the rest of it.
 internal fn move_refusal(roster: Roster, squad: Squad, seat: Seat, destination: Str) -> Refusal? {
   require roster.shifts.has(destination)
-  claim (result is none)
-    == (roster.offers.get(seat) is some(offer)
-      and offer.has(destination)
-      and not roster.works(seat.volunteer, destination)
-      and would_rest(roster, squad, seat, destination))
+  claim (result is none) == may_move(roster, squad, seat, destination)
   claim if result is some(refusal) { move_deserves(roster, squad, seat, destination, refusal) }
 
   accepted = roster.offers.get(seat) else return :not_offered(seat)
