@@ -6,7 +6,7 @@ import ./shortlist { Shortlist }
 import ./squad { Squad }
 import ./trade { Trade, may_move, move_refusal }
 
-part proofs/links
+part proofs/links, proofs/pruning
 
 // Who could take whose seat. An offer is numbered by its place in `seats`, oldest first.
 internal type Circles { seats: List<Seat>, links: List<List<Link>>, takers: List<List<Int>> }
@@ -108,13 +108,38 @@ fn takers_by(links: [List<Link>]) -> List<List<Int>> {
 // Proposes each circle once, starting at its oldest offer, until the shortlist is full. Smaller
 // circles come first, and those of one size are in the order of their offers.
 internal fn Circles.propose(self, max_people: Int, edit shortlist: Shortlist) {
+  claim shortlist.continues(old shortlist)
+  claim shortlist.is_full() or every route: List<Int> {
+    if @is_route(route) and route.size <= max_people { @is_covered(route, shortlist) }
+  }
+
   volunteers = Set.of(@seats.map(seat => seat.volunteer))
-  for size in 2..=min(max_people, volunteers.size) {
+  for size in 2..min(max_people, volunteers.size) + 1 {
+    invariant shortlist.continues(old shortlist)
+    invariant every route: List<Int> {
+      if @is_route(route) and route.size < size { @is_covered(route, shortlist) }
+    }
+
     for first in 0..@seats.size {
+      invariant shortlist.continues(old shortlist)
+      invariant every route: List<Int> {
+        if @is_route(route) and (route.size < size or (route.size == size and route[0] < first)) {
+          @is_covered(route, shortlist)
+        }
+      }
+
       var path: List<Link> = [Link { to: first, needs_partner: false }]
+      spec earlier = shortlist
       @propose_from(edit path, size, @moves_back_to(first, size), edit shortlist)
+      proof stays_covered(self, earlier, shortlist)
       if shortlist.is_full() { return }
     }
+  }
+
+  prove every route: List<Int> {
+    if @is_route(route) { route.size <= volunteers.size }
+  } by {
+    pigeonhole(route, offer => @seats[offer].volunteer, volunteers.keys())
   }
 }
 
@@ -126,19 +151,52 @@ fn Circles.propose_from(
   moves_back: [Int?],
   edit shortlist: Shortlist,
 ) {
+  proved require 1 <= path.size <= size and @are_moves_back(moves_back, path[0].to, size)
+  proved require @has_offers(path)
+  claim path == old path and shortlist.continues(old shortlist)
+  claim shortlist.is_full() or every route: List<Int> {
+    if @can_become(path, route, size) { @is_covered(route, shortlist) }
+  }
+
   if path.size == size {
     if @close(path) is some(trade) { shortlist.consider(trade) }
     return
   }
 
-  if path.size + @missing_partners(path) > size { return }
+  if path.size + @missing_partners(path) > size {
+    prove every route: List<Int> { not @can_become(path, route, size) } by {
+      partners_have_room(self, path, route)
+    }
 
-  for link in @links[path[path.size - 1].to] {
+    return
+  }
+
+  links = @links[path[path.size - 1].to]
+  for tried, link in links {
+    invariant path == old path and shortlist.continues(old shortlist)
+    invariant every route: List<Int> {
+      if @can_become(path, route, size) and reaches(links[..tried], route[path.size]) {
+        @is_covered(route, shortlist)
+      }
+    }
+
+    prove every route: List<Int> {
+      if @can_become(path, route, size) and route[path.size] == link.to {
+        is_within(moves_back, link.to, size - path.size)
+          and @can_become(path + [link], route, size)
+          and every step in path { @seats[step.to].volunteer != @seats[link.to].volunteer }
+      }
+    } by {
+      route_is_near(self, route, moves_back, path.size)
+    }
+
     if not (moves_back[link.to] is some(moves) and path.size + moves <= size) { continue }
     if path.any(step => @seats[step.to].volunteer == @seats[link.to].volunteer) { continue }
 
     path.push(link)
+    spec earlier = shortlist
     @propose_from(edit path, size, moves_back, edit shortlist)
+    proof stays_covered(self, earlier, shortlist)
     path.truncate(path.size - 1)
     if shortlist.is_full() { return }
   }
@@ -146,9 +204,24 @@ fn Circles.propose_from(
 
 // Joins the ends of a path whose last offer is one move from its first.
 fn Circles.close(self, path: [Link]) -> Trade? {
+  proved require @has_offers(path)
+  claim every route: List<Int> {
+    if @can_become(path, route, path.size) { result is some(trade) and @spells(route, trade) }
+  }
+
   links = @links[path[path.size - 1].to]
   var circle = copy path
   circle[0] = links[links.partition_point(link => link.to < path[0].to)]
+  prove every route: List<Int> {
+    if @can_become(path, route, path.size) {
+      @can_become(circle, route, path.size) and @lacking(circle) <= 0
+    }
+  } by {
+    prove @links_to(route, route[route.size - 1], 0)
+    prove @can_become(circle, route, path.size)
+    partners_have_room(self, circle, route)
+  }
+
   if @missing_partners(circle) > 0 { return none }
 
   // allow(slow-guard): a circle has only a few seats.
@@ -157,6 +230,8 @@ fn Circles.close(self, path: [Link]) -> Trade? {
 
 // How many of the path's shifts lack their mix unless the circle comes back to them.
 fn Circles.missing_partners(self, path: [Link]) -> Int {
+  claim result == @lacking(path)
+
   path.count(
     link => link.needs_partner
       and path.count(other => @seats[other.to].shift == @seats[link.to].shift) == 1
@@ -166,11 +241,44 @@ fn Circles.missing_partners(self, path: [Link]) -> Int {
 // The fewest moves from each offer to `first`, by way of newer offers. It's none for an older
 // offer, and for one that's too far away to be in a circle of this size.
 fn Circles.moves_back_to(self, first: Int, size: Int) -> List<Int?> {
+  claim @are_moves_back(result, first, size)
+
   var moves: List<Int?> = List.filled(@seats.size, none), queue = Deque<(Int, Int)>()
   moves[first] = 0
   queue.push_back((first, 0))
   while queue.pop_front() is some((offer, distance)) and distance + 1 < size {
-    for taker in @takers[offer] {
+    invariant moves.size == @seats.size and moves[first] == 0
+    invariant every older in 0..first { moves[older] is none }
+    invariant is_frontier(queue.items(), moves)
+    invariant every reached, count in moves {
+      if count is some(steps) {
+        queue.items().has((reached, steps)) or @has_takers_within(moves, reached, steps + 1, first)
+      }
+    }
+
+    spec earlier = moves
+    for at, taker in @takers[offer] {
+      invariant moves.size == @seats.size
+      invariant every other in 0..@seats.size {
+        moves[other] == earlier[other]
+          or (earlier[other] is none
+            and other > first
+            and moves[other] == distance + 1
+            and queue.items().has((other, distance + 1)))
+      }
+
+      invariant is_frontier([(offer, distance)] + queue.items(), moves)
+      invariant every reached, count in moves {
+        if count is some(steps) and reached != offer {
+          queue.items().has((reached, steps))
+            or @has_takers_within(earlier, reached, steps + 1, first)
+        }
+      }
+
+      invariant every done in @takers[offer][..at] {
+        if done > first { is_within(moves, done, distance + 1) }
+      }
+
       if taker > first and moves[taker] is none {
         moves[taker] = distance + 1
         queue.push_back((taker, distance + 1))

@@ -26,6 +26,14 @@ internal spec fn Shortlist.covers(self, trade: Trade) -> Bool {
   }
 }
 
+// It's the earlier shortlist, with any new trades at the end.
+internal spec fn Shortlist.continues(self, earlier: Shortlist) -> Bool {
+  identical(@roster, earlier.roster)
+    and identical(@squad, earlier.squad)
+    and @limit == earlier.limit
+    and earlier.trades.is_prefix_of(@trades)
+}
+
 internal fn Shortlist.new(roster: Roster, squad: Squad, limit: Int?) -> Shortlist {
   Shortlist { roster, squad, limit, trades: [], outcomes: Set() }
 }
@@ -33,7 +41,7 @@ internal fn Shortlist.new(roster: Roster, squad: Squad, limit: Int?) -> Shortlis
 internal fn Shortlist.is_full(self) -> Bool { @trades.size == @limit }
 
 internal fn Shortlist.consider(edit self, take trade: Trade) {
-  claim @covers(old trade)
+  claim @covers(old trade) and @continues(old self)
   claim @trades == old @trades or @trades == old @trades + [old trade]
 
   prove every listed in @trades {
