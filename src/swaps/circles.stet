@@ -4,9 +4,9 @@ import ./mix
 import ./roster { Roster, Seat }
 import ./shortlist { Shortlist }
 import ./squad { Squad }
-import ./trade { Trade, may_move, move_refusal }
+import ./trade { Trade, any_seat_can_start, may_move, move_refusal }
 
-part proofs/links, proofs/pruning
+part proofs/links, proofs/pruning, proofs/routes
 
 // Who could take whose seat. An offer is numbered by its place in `seats`, oldest first.
 internal type Circles { seats: List<Seat>, links: List<List<Link>>, takers: List<List<Int>> }
@@ -108,9 +108,10 @@ fn takers_by(links: [List<Link>]) -> List<List<Int>> {
 // Proposes each circle once, starting at its oldest offer, until the shortlist is full. Smaller
 // circles come first, and those of one size are in the order of their offers.
 internal fn Circles.propose(self, max_people: Int, edit shortlist: Shortlist) {
+  proved require @describes(shortlist.roster, shortlist.squad)
   claim shortlist.continues(old shortlist)
-  claim shortlist.is_full() or every route: List<Int> {
-    if @is_route(route) and route.size <= max_people { @is_covered(route, shortlist) }
+  claim shortlist.is_full() or every trade: Trade {
+    if trade.seats.size <= max_people { shortlist.covers(trade) }
   }
 
   volunteers = Set.of(@seats.map(seat => seat.volunteer))
@@ -140,6 +141,12 @@ internal fn Circles.propose(self, max_people: Int, edit shortlist: Shortlist) {
     if @is_route(route) { route.size <= volunteers.size }
   } by {
     pigeonhole(route, offer => @seats[offer].volunteer, volunteers.keys())
+  }
+
+  prove every trade: Trade {
+    if trade.seats.size <= max_people { shortlist.covers(trade) }
+  } by {
+    routes_cover_trade(self, trade, shortlist)
   }
 }
 

@@ -26,6 +26,13 @@ pub fn find_trades(
     every a in 0..b { not result[a].has_same_moves(result[b]) }
   }
 
+  // No trade is missed, unless the limit was reached.
+  claim result.size == limit or every trade: Trade {
+    if trade.is_allowed(roster, squad) and trade.seats.size <= max_people {
+      any listed in result { listed.has_same_moves(trade) }
+    }
+  }
+
   var shortlist = Shortlist(roster, squad, limit)
   Circles(roster, squad).propose(max_people, edit shortlist)
   shortlist.trades

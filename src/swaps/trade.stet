@@ -37,6 +37,11 @@ pub spec fn Trade.has_same_moves(self, other: Trade) -> Bool {
   is_permutation(@moves(), other.moves())
 }
 
+// Where the first of the trade's offers is, in a list that has the oldest first.
+pub spec fn Trade.oldest_offer(self, offers: [Seat]) -> Int {
+  offers.find_where(seat => @seats.has(seat)) else offers.size
+}
+
 // Who has this volunteer's place on a shift once everyone has moved.
 internal fn Trade.successor(self, volunteer: Str, id: Str) -> Text {
   at = @seats.find_where(seat => seat.volunteer == volunteer and seat.shift == id)
@@ -281,4 +286,39 @@ pub proof fn predicted_fault_is_real(
   claim if trade.deserves(before, squad, :would_leave(fault)) { after.has_fault(squad, fault) }
 
   moves_only_the_traders(trade, before, after)
+}
+
+// It makes no difference which seat a circle is written from.
+pub proof fn any_seat_can_start(
+  trade: Trade,
+  turned: Trade,
+  start: Int,
+  roster: Roster,
+  squad: Squad,
+) {
+  require 0 <= start < trade.seats.size
+  require turned.seats == trade.seats[start..] + trade.seats[..start]
+  claim turned.has_same_moves(trade)
+  claim if trade.is_allowed(roster, squad) { turned.is_allowed(roster, squad) }
+
+  size = trade.seats.size
+  prove every at in 0..size {
+    was = if at + start < size { at + start } else { at + start - size }
+    turned.seats[at] == trade.seats[was] and turned.destination(at) == trade.destination(was)
+  }
+
+  prove turned.moves() == trade.moves()[start..] + trade.moves()[..start]
+  prove every id: Text {
+    every member: Text { turned.successor(member, id) == trade.successor(member, id) }
+  }
+
+  prove every id, shift in roster.shifts {
+    turned.would_staff(roster, squad, id) == trade.would_staff(roster, squad, id)
+  } by {
+    map_same(
+      shift.crew,
+      member => turned.successor(member, id),
+      member => trade.successor(member, id),
+    )
+  }
 }
