@@ -4,12 +4,13 @@ import ./mix
 import ./roster { Roster, Seat }
 import ./shortlist { Shortlist }
 import ./squad { Squad }
-import ./trade { Trade, any_seat_can_start, may_move, move_refusal }
+import ./trade { Trade, any_seat_can_start, are_ranked, may_move, move_refusal }
 
-part proofs/links, proofs/pruning, proofs/routes
+part proofs/links, proofs/pruning, proofs/routes, proofs/ranking
 
 // Who could take whose seat. An offer is numbered by its place in `seats`, oldest first.
 internal type Circles { seats: List<Seat>, links: List<List<Link>>, takers: List<List<Int>> }
+  claim @seats.all_distinct(seat => seat)
   claim @links.size == @seats.size and @takers.size == @seats.size
   claim every from in @links { are_in_order(from, @seats.size) }
   claim every taker, from in @links {
@@ -109,20 +110,32 @@ fn takers_by(links: [List<Link>]) -> List<List<Int>> {
 // circles come first, and those of one size are in the order of their offers.
 internal fn Circles.propose(self, max_people: Int, edit shortlist: Shortlist) {
   proved require @describes(shortlist.roster, shortlist.squad)
-  claim shortlist.continues(old shortlist)
-  claim shortlist.is_full() or every trade: Trade {
-    if trade.seats.size <= max_people { shortlist.covers(trade) }
+  proved require shortlist.trades.is_empty() and shortlist.has_room()
+  claim shortlist.continues(old shortlist) and (shortlist.has_room() or shortlist.is_full())
+  claim are_ranked(shortlist.trades, @seats)
+  claim every listed in shortlist.trades { listed.seats.size <= max_people }
+  claim every trade: Trade {
+    if trade.seats.size <= max_people and @deserves_place(trade, shortlist) {
+      shortlist.covers(trade)
+    }
   }
 
   volunteers = Set.of(@seats.map(seat => seat.volunteer))
   for size in 2..min(max_people, volunteers.size) + 1 {
-    invariant shortlist.continues(old shortlist)
+    invariant shortlist.continues(old shortlist) and shortlist.has_room()
+    invariant are_ranked(shortlist.trades, @seats)
+    invariant every listed in shortlist.trades {
+      listed.seats.size < size and listed.seats.size <= max_people
+    }
+
     invariant every route: List<Int> {
       if @is_route(route) and route.size < size { @is_covered(route, shortlist) }
     }
 
     for first in 0..@seats.size {
-      invariant shortlist.continues(old shortlist)
+      invariant shortlist.continues(old shortlist) and shortlist.has_room()
+      invariant are_ranked(shortlist.trades, @seats)
+      invariant every listed in shortlist.trades { @comes_before(listed, size, first) }
       invariant every route: List<Int> {
         if @is_route(route) and (route.size < size or (route.size == size and route[0] < first)) {
           @is_covered(route, shortlist)
@@ -133,7 +146,17 @@ internal fn Circles.propose(self, max_people: Int, edit shortlist: Shortlist) {
       spec earlier = shortlist
       @propose_from(edit path, size, @moves_back_to(first, size), edit shortlist)
       proof stays_covered(self, earlier, shortlist)
-      if shortlist.is_full() { return }
+      prove every listed in shortlist.trades { @comes_before(listed, size, first + 1) }
+      prove are_ranked(shortlist.trades, @seats)
+      if shortlist.is_full() {
+        prove every trade: Trade {
+          if @comes_before(trade, size, first) { shortlist.covers(trade) }
+        } by {
+          routes_cover_trade(self, trade, shortlist)
+        }
+
+        return
+      }
     }
   }
 
@@ -159,8 +182,9 @@ fn Circles.propose_from(
   edit shortlist: Shortlist,
 ) {
   proved require 1 <= path.size <= size and @are_moves_back(moves_back, path[0].to, size)
-  proved require @has_offers(path)
-  claim path == old path and shortlist.continues(old shortlist)
+  proved require @has_offers(path) and shortlist.has_room()
+  claim path == old path and @adds_only(old shortlist, shortlist, size, path[0].to)
+  claim shortlist.has_room() or shortlist.is_full()
   claim shortlist.is_full() or every route: List<Int> {
     if @can_become(path, route, size) { @is_covered(route, shortlist) }
   }
@@ -180,7 +204,8 @@ fn Circles.propose_from(
 
   links = @links[path[path.size - 1].to]
   for tried, link in links {
-    invariant path == old path and shortlist.continues(old shortlist)
+    invariant path == old path and @adds_only(old shortlist, shortlist, size, path[0].to)
+    invariant shortlist.has_room()
     invariant every route: List<Int> {
       if @can_become(path, route, size) and reaches(links[..tried], route[path.size]) {
         @is_covered(route, shortlist)
@@ -212,13 +237,17 @@ fn Circles.propose_from(
 // Joins the ends of a path whose last offer is one move from its first.
 fn Circles.close(self, path: [Link]) -> Trade? {
   proved require @has_offers(path)
+  claim if result is some(trade) {
+    trade.seats.size == path.size and trade.oldest_offer(@seats) == path[0].to
+  }
+
   claim every route: List<Int> {
     if @can_become(path, route, path.size) { result is some(trade) and @spells(route, trade) }
   }
 
   links = @links[path[path.size - 1].to]
   var circle = copy path
-  circle[0] = links[links.partition_point(link => link.to < path[0].to)]
+  circle[0].needs_partner = links[links.partition_point(link => link.to < path[0].to)].needs_partner
   prove every route: List<Int> {
     if @can_become(path, route, path.size) {
       @can_become(circle, route, path.size) and @lacking(circle) <= 0

@@ -1,9 +1,9 @@
 // Finds the trades that a roster allows.
-import ./circles { Circles }
+import ./circles { Circles, stale_offers_dont_count }
 import ./roster { Roster }
 import ./shortlist { Shortlist }
 import ./squad { Squad }
-import ./trade { Trade }
+import ./trade { Trade, are_ranked }
 
 pub type CircleSize = Int where it >= 2
 pub type Limit = Int where it >= 1
@@ -26,14 +26,22 @@ pub fn find_trades(
     every a in 0..b { not result[a].has_same_moves(result[b]) }
   }
 
-  // No trade is missed, unless the limit was reached.
-  claim result.size == limit or every trade: Trade {
+  claim every trade in result { trade.seats.size <= max_people }
+  claim if limit is some(most) { result.size <= most }
+  claim are_ranked(result, roster.offers.keys())
+
+  // A trade is only left out if the limit was reached, with trades that are at least as good.
+  claim every trade: Trade {
     if trade.is_allowed(roster, squad) and trade.seats.size <= max_people {
-      any listed in result { listed.has_same_moves(trade) }
+      (any listed in result { listed.has_same_moves(trade) })
+        or (result.size == limit
+          and every listed in result { not trade.outranks(listed, roster.offers.keys()) })
     }
   }
 
+  circles = Circles(roster, squad)
   var shortlist = Shortlist(roster, squad, limit)
-  Circles(roster, squad).propose(max_people, edit shortlist)
+  circles.propose(max_people, edit shortlist)
+  proof stale_offers_dont_count(circles, roster, squad)
   shortlist.trades
 }

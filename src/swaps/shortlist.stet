@@ -34,6 +34,10 @@ internal spec fn Shortlist.continues(self, earlier: Shortlist) -> Bool {
     and earlier.trades.is_prefix_of(@trades)
 }
 
+internal spec fn Shortlist.has_room(self) -> Bool {
+  if @limit is some(most) { @trades.size < most }
+}
+
 internal fn Shortlist.new(roster: Roster, squad: Squad, limit: Int?) -> Shortlist {
   Shortlist { roster, squad, limit, trades: [], outcomes: Set() }
 }

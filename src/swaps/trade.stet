@@ -42,6 +42,18 @@ pub spec fn Trade.oldest_offer(self, offers: [Seat]) -> Int {
   offers.find_where(seat => @seats.has(seat)) else offers.size
 }
 
+// It has fewer people than the other, or as many and an older offer.
+pub spec fn Trade.outranks(self, other: Trade, offers: [Seat]) -> Bool {
+  @seats.size < other.seats.size
+    or (@seats.size == other.seats.size and @oldest_offer(offers) < other.oldest_offer(offers))
+}
+
+pub spec fn are_ranked(trades: [Trade], offers: [Seat]) -> Bool {
+  every b in 0..trades.size {
+    every a in 0..b { not trades[b].outranks(trades[a], offers) }
+  }
+}
+
 // Who has this volunteer's place on a shift once everyone has moved.
 internal fn Trade.successor(self, volunteer: Str, id: Str) -> Text {
   at = @seats.find_where(seat => seat.volunteer == volunteer and seat.shift == id)

@@ -69,7 +69,7 @@ proof fn route_is_near(circles: Circles, route: [Int], moves: [Int?], at: Int) {
 }
 
 spec fn Circles.has_offers(self, path: [Link]) -> Bool {
-  every link in path { 0 <= link.to < @seats.size }
+  every link in path { 0 <= path[0].to <= link.to < @seats.size }
 }
 
 // The path is the start of this route, and only waits for partners that the route has.
