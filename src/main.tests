@@ -206,7 +206,7 @@ fn expect_listing_of(world: World) -> List<List<Offer>> {
 }
 
 // Every trade that's listed is tried in turn, so that many have been spoiled by then.
-test "the commands, and the file they save, agree with the model" (seed: u64) with scenarios {
+fn compare_commands_with_model(seed: u64) {
   var world = World(seed)
   with_example(() => {
     write_file("squad", world.squad_json())
@@ -227,6 +227,18 @@ test "the commands, and the file they save, agree with the model" (seed: u64) wi
     expect_faults_of(world)
     _ = expect_listing_of(world)
   })
+}
+
+test "the commands, and the file they save, agree with the model" (seed: u64) with scenarios {
+  compare_commands_with_model(seed)
+}
+
+test "they agree on a roster that has more trades than list shows" with scenarios {
+  crowded = List
+      .filled_by(1000, seed => u64(seed))
+      .first_where(seed => World(seed).circles(4).size > 21)
+    else panic("some roster has that many")
+  compare_commands_with_model(crowded)
 }
 
 test "whatever fails, the roster is the old one or the new one" with scenarios {

@@ -34,6 +34,22 @@ test "a trade changes only the crews and the offers" {
   expect decode<RosterDocument>(saved) == expected
 }
 
+fn expect_trade_is_saved_for(name: Str) {
+  rules = read_rules(example_squad.replace(`"Dee"`, json.quote(name)))
+  source = example_roster.replace(`"Dee"`, json.quote(name))
+  var trade = trade_of("Gus wed-day Dee fri-night")
+  trade.seats[1].volunteer = name
+  expect read_roster(apply_trade(source, rules, trade), rules).works(name, "wed-day")
+}
+
+test "a name that JSON has to escape is saved" {
+  expect_trade_is_saved_for(each(`"Dee"`, `D\e/e\`, `\ud83d`, `\\ud83d`, "Dée 🚑"))
+}
+
+test "any other name is saved too" (text: Text) {
+  if is_name("Dee{text}") { expect_trade_is_saved_for("Dee{text}") }
+}
+
 test "a rest is an hour shorter when the clocks go forward" {
   source = `{"shifts": [`
     + `{"id": "sat", "start": "2027-03-13T08:00:00-05:00", "end": "2027-03-13T20:00:00-05:00",`
@@ -48,6 +64,9 @@ test "mistakes in the squad are named" {
   expect squad_error("11h", "11") == "min_rest must be a length of time, such as 11h or 10h30m"
   expect squad_error("11h", "-1h") == "min_rest can't be negative"
   expect squad_error("Bob", "ANN") == "volunteer ANN is listed twice"
+  expect squad_error("Bob", " Ann ") == "volunteer  Ann  is listed twice"
+  expect squad_error("Bob", " ")
+    == `"volunteers.*, line 5": its name can't be blank or have control characters`
   expect squad_error("Bob", "Ann") == `"volunteers.*, line 5": appears twice`
   expect squad_error("Bob", `B\nb`)
     == `"volunteers.*, line 5": its name can't be blank or have control characters`
@@ -72,4 +91,9 @@ test "mistakes in an offer are named" {
   expect roster_error(`"shift": "fri-day"`, `"shift": "sun"`)
     == "Cy's offer of sun: there's no shift sun"
   expect roster_error(`["mon-day"]`, `["sun"]`) == "Cy's offer of fri-day: there's no shift sun"
+}
+
+test "a field that the next save would lose is refused" {
+  expect roster_error(`"mix": "car"`, `"mix": "car", "note": "x"`)
+    == `"shifts[2]": line 8: the name at column 20 isn't allowed here`
 }
