@@ -86,21 +86,7 @@ fn takers_by(links: [List<Link>]) -> List<List<Int>> {
 
   var takers = List.filled(links.size, List<Int>())
   for taker, from in links {
-    invariant every done, theirs in links[..taker] {
-      every link in theirs { takers.get(link.to) is some(listed) and listed.has(done) }
-    }
-
-    for at, link in from {
-      invariant every done, theirs in links[..taker] {
-        every other in theirs { takers.get(other.to) is some(listed) and listed.has(done) }
-      }
-
-      invariant every other in from[..at] {
-        takers.get(other.to) is some(listed) and listed.has(taker)
-      }
-
-      takers[link.to].push(taker)
-    }
+    for link in from { takers[link.to].push(taker) }
   }
 
   takers
@@ -122,8 +108,6 @@ internal fn Circles.propose(self, max_people: Int, edit shortlist: Shortlist) {
 
   volunteers = Set.of(@seats.map(seat => seat.volunteer))
   for size in 2..min(max_people, volunteers.size) + 1 {
-    invariant shortlist.continues(old shortlist) and shortlist.has_room()
-    invariant are_ranked(shortlist.trades, @seats)
     invariant every listed in shortlist.trades {
       listed.seats.size < size and listed.seats.size <= max_people
     }
@@ -133,9 +117,7 @@ internal fn Circles.propose(self, max_people: Int, edit shortlist: Shortlist) {
     }
 
     for first in 0..@seats.size {
-      invariant shortlist.continues(old shortlist) and shortlist.has_room()
       invariant are_ranked(shortlist.trades, @seats)
-      invariant every listed in shortlist.trades { @comes_before(listed, size, first) }
       invariant every route: List<Int> {
         if @is_route(route) and (route.size < size or (route.size == size and route[0] < first)) {
           @is_covered(route, shortlist)
@@ -143,11 +125,8 @@ internal fn Circles.propose(self, max_people: Int, edit shortlist: Shortlist) {
       }
 
       var path: List<Link> = [Link { to: first, needs_partner: false }]
-      spec earlier = shortlist
       @propose_from(edit path, size, @moves_back_to(first, size), edit shortlist)
-      proof stays_covered(self, earlier, shortlist)
       prove every listed in shortlist.trades { @comes_before(listed, size, first + 1) }
-      prove are_ranked(shortlist.trades, @seats)
       if shortlist.is_full() {
         prove every trade: Trade {
           if @comes_before(trade, size, first) { shortlist.covers(trade) }
@@ -205,7 +184,6 @@ fn Circles.propose_from(
   links = @links[path[path.size - 1].to]
   for tried, link in links {
     invariant path == old path and @adds_only(old shortlist, shortlist, size, path[0].to)
-    invariant shortlist.has_room()
     invariant every route: List<Int> {
       if @can_become(path, route, size) and reaches(links[..tried], route[path.size]) {
         @is_covered(route, shortlist)
@@ -254,7 +232,6 @@ fn Circles.close(self, path: [Link]) -> Trade? {
     }
   } by {
     prove @links_to(route, route[route.size - 1], 0)
-    prove @can_become(circle, route, path.size)
     partners_have_room(self, circle, route)
   }
 
@@ -284,7 +261,6 @@ fn Circles.moves_back_to(self, first: Int, size: Int) -> List<Int?> {
   queue.push_back((first, 0))
   while queue.pop_front() is some((offer, distance)) and distance + 1 < size {
     invariant moves.size == @seats.size and moves[first] == 0
-    invariant every older in 0..first { moves[older] is none }
     invariant is_frontier(queue.items(), moves)
     invariant every reached, count in moves {
       if count is some(steps) {
@@ -294,7 +270,6 @@ fn Circles.moves_back_to(self, first: Int, size: Int) -> List<Int?> {
 
     spec earlier = moves
     for at, taker in @takers[offer] {
-      invariant moves.size == @seats.size
       invariant every other in 0..@seats.size {
         moves[other] == earlier[other]
           or (earlier[other] is none

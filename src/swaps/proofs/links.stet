@@ -68,13 +68,4 @@ proof fn only_change_decides_mix(trade: Trade, at: Int, roster: Roster, squad: S
     trade.would_staff(roster, squad, taken.shift)
       == can_replace(trade.seats[at].volunteer, taken, roster, squad)
   }
-
-  if trade.seats.all(seat => seat == taken or seat.shift != taken.shift)
-      and roster.shifts.get(taken.shift) is some(shift) {
-    map_same(
-      shift.crew,
-      member => trade.successor(member, taken.shift),
-      member => if member == taken.volunteer { trade.seats[at].volunteer } else { member },
-    )
-  }
 }

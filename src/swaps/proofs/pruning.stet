@@ -65,7 +65,6 @@ proof fn route_is_near(circles: Circles, route: [Int], moves: [Int?], at: Int) {
 
   if at + 1 < route.size { route_is_near(circles, route, moves, at + 1) }
   prove circles.links_to(route, route[at], next(at, route.size))
-  prove circles.takers[route[next(at, route.size)]].has(route[at])
 }
 
 spec fn Circles.has_offers(self, path: [Link]) -> Bool {
@@ -112,24 +111,13 @@ proof fn step_supplies_one_partner(circles: Circles, path: [Link], step: Link) {
   claim circles.lacking(path + [step]) >= circles.lacking(path) - 1
 
   longer = path + [step]
-  prove every link in path {
-    circles.visits(longer, link)
-      == circles.visits(path, link) + Int(circles.shift_of(step) == circles.shift_of(link))
-  }
 
   prove every link in path {
     if circles.shift_of(step) == circles.shift_of(link) {
       circles.visits(path, link) == circles.visits(path, step)
     }
-  } by {
-    count_same(
-      path,
-      other => circles.shift_of(other) == circles.shift_of(link),
-      other => circles.shift_of(other) == circles.shift_of(step),
-    )
   }
 
-  kept = path.count(link => link.needs_partner and circles.visits(longer, link) == 1)
   if circles.visits(path, step) == 1 {
     count_is_shared_out(
       path,
@@ -137,8 +125,6 @@ proof fn step_supplies_one_partner(circles: Circles, path: [Link], step: Link) {
       link => link.needs_partner and circles.visits(longer, link) == 1,
       link => circles.shift_of(link) == circles.shift_of(step),
     )
-  } else {
-    prove circles.lacking(path) <= kept
   }
 }
 
@@ -154,14 +140,6 @@ proof fn partners_have_room(circles: Circles, path: [Link], route: [Int]) {
       step = Link { to: route[path.size], needs_partner: false }
       partners_have_room(circles, path + [step], route)
       step_supplies_one_partner(circles, path, step)
-    } else {
-      prove every at, link in path {
-        if link.needs_partner { circles.visits(path, link) >= 2 }
-      } by {
-        prove any other, partner in path {
-          other != at and circles.shift_of(partner) == circles.shift_of(link)
-        }
-      }
     }
   }
 }

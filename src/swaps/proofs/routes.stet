@@ -54,7 +54,6 @@ proof fn allowed_trade_is_route(
 
   prove every at, from in route { circles.links_to(route, from, next(at, route.size)) } by {
     to = next(at, route.size)
-    prove may_move(roster, squad, trade.seats[at], trade.seats[to].shift)
     prove reaches(circles.links[from], route[to])
     only_change_decides_mix(trade, at, roster, squad)
     prove circles.has_partner(route, to)
