@@ -1,3 +1,4 @@
+// A trade keeps a roster document valid, and in step with the roster that it describes.
 part of documents
 
 proof fn stays_valid(

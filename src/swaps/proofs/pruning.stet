@@ -13,6 +13,7 @@ spec fn Circles.is_route(self, route: [Int]) -> Bool {
     and every at, from in route { @links_to(route, from, next(at, route.size)) }
 }
 
+// Offer `from` has a link to the route's offer at `at`, and any partner it needs is in the route.
 spec fn Circles.links_to(self, route: [Int], from: Int, at: Int) -> Bool {
   @links.get(from) is some(links)
     and route.get(at) is some(to)
@@ -22,6 +23,7 @@ spec fn Circles.links_to(self, route: [Int], from: Int, at: Int) -> Bool {
     }
 }
 
+// Another of the route's offers is of the same shift as the one at `at`.
 spec fn Circles.has_partner(self, route: [Int], at: Int) -> Bool {
   any other, offer in route {
     other != at and @seats.get(offer)?.shift == @seats.get(route.get(at) else -1)?.shift
@@ -67,6 +69,7 @@ proof fn route_is_near(circles: Circles, route: [Int], moves: [Int?], at: Int) {
   prove circles.links_to(route, route[at], next(at, route.size))
 }
 
+// Each step leads to an offer, and the first is the oldest.
 spec fn Circles.has_offers(self, path: [Link]) -> Bool {
   every link in path { 0 <= path[0].to <= link.to < @seats.size }
 }
@@ -78,11 +81,13 @@ spec fn Circles.can_become(self, path: [Link], route: [Int], size: Int) -> Bool 
   }
 }
 
+// The trade's seats are those of the route's offers, in the same order.
 spec fn Circles.spells(self, route: [Int], trade: Trade) -> Bool {
   trade.seats.size == route.size
     and every at, offer in route { @seats.get(offer) == trade.seats[at] }
 }
 
+// The route's trade is listed, if it's allowed.
 spec fn Circles.is_covered(self, route: [Int], shortlist: Shortlist) -> Bool {
   every trade: Trade {
     if @spells(route, trade) { shortlist.covers(trade) }
@@ -102,6 +107,7 @@ spec fn Circles.visits(self, path: [Link], link: Link) -> Int {
   path.count(other => @shift_of(other) == @shift_of(link))
 }
 
+// What `missing_partners` counts, for a path of any length.
 spec fn Circles.lacking(self, path: [Link]) -> Int {
   path.count(link => link.needs_partner and @visits(path, link) == 1)
 }
