@@ -18,6 +18,7 @@
 - A crew may have more people than its mix has positions. Positions aren't assigned, so a trade may rely on someone who stays changing from driver to medic.
 - Nobody can take a place on a shift that they're already on.
 - Circles in which the same people give up and take the same shifts are one trade.
+- A circle is listed starting from its oldest offer. Those that tie in size and oldest offer are ranked by the age of the next offer round the circle, and so on.
 - An offer of a shift that its volunteer doesn't work is ignored, and stays in the file. It counts again if they get that shift.
 - Names are matched exactly, and can't be blank or have control characters. Two volunteers' names can't differ only in case or in the spaces around them.
 - A file is refused if it has an unknown field, names an unknown volunteer, shift or mix, or repeats a shift, an offer or a member of a crew.

@@ -58,16 +58,31 @@ You can also build a `Squad`, a `Roster` and a `Trade` directly. `trade.refusal(
 
 ## What's proved, and what's tested
 
-Proved of the library, for every call that returns:
+The proofs cover every call that returns.
+
+Proved of a trade:
 - A crew passes for a mix exactly if each position can have a qualified person of its own.
 - Whoever had their rest before a trade has it afterward, and every shift that had its mix keeps it.
 - A trade is accepted exactly if everyone in it gives up a shift that they work and offered, for a new one that they accept, and the roster it leaves has those people rested and those shifts staffed.
 - An accepted trade moves all of its people and nobody else, and removes just the offers it used. A refused one leaves the roster as it was.
-- Every trade that's found would be accepted.
-- No faults are reported exactly if everyone is rested and every shift has its mix.
+- The reason for a refusal is true, and is about one of that trade's moves or shifts.
+
+Proved of the search and the check:
+- Every trade that's found would be accepted, has no more people than were asked for, and is listed once.
+- No such trade is missed. If there's a limit, a trade is only left out when the list is full of trades that rank at least as high.
+- Trades with fewer people come first, and then those with the oldest offer.
+- Every short rest and missing mix is among the faults found, and every fault found is real. There are none exactly if everyone is rested and every shift has its mix.
+
+Proved of the files:
+- A squad or a roster that's accepted is read as it was written. A roster that decodes is accepted exactly if its times are valid, each shift ends after it starts, everything it names exists, and no shift, offer or member of a crew is repeated.
+- Given such a roster, `documents.apply_trade` accepts every allowed trade and no other. The text it returns reads back as the traded roster. The other offers, the order of every list and the way the times were written stay as they were.
+- Only the `apply` command writes. It makes at most one update, which saves that function's text for the contents it found, and it prints "Applied" only after that has succeeded.
+
+Checked on every save: that the new text has no half of a surrogate pair, which the proof that it reads back needs, and which the JSON library doesn't promise. If it had one, the command would stop before saving. The proofs also assume the claims of Stet's own libraries, such as those for JSON and times.
 
 Only tested:
-- The search misses no trade, lists each once and ranks them as described. It's compared with a brute-force model, which also checks the small lookups that the claims share with the code, such as who works a shift.
-- Reading and writing the files, and what the command prints.
+- The small lookups that the claims share with the code: who works a shift, who holds a qualification, and who moves where in a circle. A brute-force model checks them, along with the order of trades that tie, and that no fault is named twice.
+- How the commands read their arguments, pass them to the library and print its answers. The model is run against all three commands, and against the file that each `apply` saves.
+- Which squad files are refused, that bad names and unknown fields are refused, and the wording of mistakes and refusals.
 - The saved roster is the old one or the new one after a crash, a power cut or a disk failure, and two commands at once take turns.
 - That the program finishes, and doesn't panic. test/large.py runs a year of 730 shifts with 2,190 offers. Listing takes under a second if each accepts ten shifts, and about ten seconds if each accepts them all.
