@@ -1,0 +1,73 @@
+#!/usr/bin/env python3
+"""Checks that `list` answers in seconds for a year's roster, with every seat on offer."""
+import datetime
+import json
+import math
+import os
+import resource
+import subprocess
+
+SHIFTS = 730
+START = datetime.datetime(2027, 1, 1, 7, tzinfo=datetime.timezone.utc)
+ROLES = {"driver": "driver", "medic": "medic", "nurse": "medic"}
+
+# The shifts that someone would take for this one.
+WISHES = {
+    "any": lambda shift: range(SHIFTS),
+}
+
+
+def make_year(teams, wishes):
+    """The teams take turns. `wishes` names a wish for each of ROLES."""
+    def start(shift):
+        return (START + datetime.timedelta(hours=12 * shift)).isoformat()
+
+    squad = {
+        "min_rest": "11h",
+        "volunteers": {f"{role}{team}": [held] for team in range(teams) for role, held in ROLES.items()},
+        "mixes": {"ambulance": list(ROLES.values())},
+    }
+    roster = {"shifts": [], "offers": []}
+    for n in range(SHIFTS):
+        crew = [f"{role}{n % teams}" for role in ROLES]
+        roster["shifts"].append(
+            {"id": f"s{n}", "start": start(n), "end": start(n + 1), "mix": "ambulance", "crew": crew}
+        )
+        for name, wish in zip(crew, wishes):
+            accepts = [f"s{other}" for other in WISHES[wish](n)]
+            roster["offers"].append({"volunteer": name, "shift": f"s{n}", "accepts": accepts})
+
+    return squad, roster
+
+
+def run(command, squad, roster, limit):
+    """Returns the lines that were printed and the CPU seconds, which a busy machine hardly changes."""
+    def set_limit():
+        resource.setrlimit(resource.RLIMIT_CPU, (limit, limit))
+
+    for name, document in [("squad.json", squad), ("roster.json", roster)]:
+        with open(name, "w") as file:
+            file.write(json.dumps(document))
+
+    before = resource.getrusage(resource.RUSAGE_CHILDREN)
+    words = [os.environ["PROGRAM"], command, "squad.json", "roster.json"]
+    done = subprocess.run(words, capture_output=True, text=True, preexec_fn=set_limit)
+    after = resource.getrusage(resource.RUSAGE_CHILDREN)
+    seconds = after.ru_utime + after.ru_stime - before.ru_utime - before.ru_stime
+    assert done.returncode == 0, f"exit code {done.returncode} after {seconds:.1f} s of {limit}: {done.stderr}"
+    return done.stdout.splitlines(), seconds
+
+
+# The limit follows the machine's speed. It's about ten seconds.
+LIMIT = math.ceil(50 * run("check", *make_year(40, ["any"] * 3), limit=60)[1])
+
+
+def list_trades(title, squad, roster):
+    print(title, end=": ", flush=True)
+    lines, seconds = run("list", squad, roster, LIMIT)
+    print(f"{seconds:.1f} s of {LIMIT}")
+    return [line for line in lines if not line.startswith((" ", "There", "No trade"))]
+
+
+# Each of these twelve volunteers works over 180 shifts.
+assert len(list_trades("a small squad", *make_year(4, ["any"] * 3))) == 20
