@@ -4,6 +4,7 @@ import datetime
 import json
 import math
 import os
+import random
 import resource
 import subprocess
 
@@ -14,6 +15,11 @@ ROLES = {"driver": "driver", "medic": "medic", "nurse": "medic"}
 # The shifts that someone would take for this one.
 WISHES = {
     "any": lambda shift: range(SHIFTS),
+    "ten": lambda shift: random.Random(shift).sample(range(SHIFTS), 10),
+    "days": lambda shift: range(0, SHIFTS, 2),
+    "nights": lambda shift: range(1, SHIFTS, 2),
+    "earlier": lambda shift: range(shift),
+    "later": lambda shift: range(shift + 1, SHIFTS),
 }
 
 
@@ -71,3 +77,10 @@ def list_trades(title, squad, roster):
 
 # Each of these twelve volunteers works over 180 shifts.
 assert len(list_trades("a small squad", *make_year(4, ["any"] * 3))) == 20
+
+# Neither the size of the squad nor what it wishes for may make the listing slow.
+rng = random.Random(1)
+for wish in WISHES:
+    for teams in [rng.randint(2, 5), rng.randint(6, 60)]:
+        trades = list_trades(f"{teams} teams want {wish}", *make_year(teams, [wish] * 3))
+        assert not (trades and wish in ["earlier", "later"])
