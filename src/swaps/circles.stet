@@ -4,7 +4,7 @@ import ./mix
 import ./roster { Roster, Seat }
 import ./shortlist { Shortlist }
 import ./squad { Squad }
-import ./trade { Trade, any_seat_can_start, are_ranked, may_move, move_refusal }
+import ./trade { Trade, any_seat_can_start, are_ranked, destinations, may_move }
 
 part proofs/links, proofs/pruning, proofs/routes, proofs/ranking
 
@@ -46,20 +46,19 @@ fn links_from(
   squad: Squad,
 ) -> List<Link> {
   proved require indexes_shifts(offers_of, seats)
+  proved require every taken in seats { roster.shifts.has(taken.shift) }
   claim are_in_order(result, seats.size)
   claim are_links_of(seat, result, seats, roster, squad)
 
   var found = List<Link>()
-  accepted = roster.offers[seat]
-  for id in accepted {
+  ids = destinations(roster, squad, seat)
+  for tried, id in ids {
     invariant every link in found { is_fair(link, seat, seats, roster, squad) }
     invariant every to, taken in seats {
-      if may_move(roster, squad, seat, taken.shift) { _rest.has(taken.shift) or reaches(found, to) }
+      if ids[..tried].has(taken.shift) { reaches(found, to) }
     }
 
     offers = offers_of.get(id) else continue
-    if move_refusal(roster, squad, seat, id) is not none { continue }
-
     spec earlier = found
     for at, to in offers {
       invariant every link in found { is_fair(link, seat, seats, roster, squad) }

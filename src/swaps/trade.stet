@@ -162,9 +162,37 @@ internal spec fn may_move(roster: Roster, squad: Squad, seat: Seat, destination:
     and would_rest(roster, squad, seat, destination)
 }
 
+// The shifts that the volunteer may move to from this seat. An offer can accept hundreds, so the
+// shifts that they keep are found, and compared with each other, just once.
+internal fn destinations(roster: Roster, squad: Squad, seat: Seat) -> List<Text> {
+  claim every id: Text {
+    result.has(id) == (roster.shifts.has(id) and may_move(roster, squad, seat, id))
+  }
+
+  accepted = roster.offers.get(seat) else return []
+  kept = kept_shifts(roster, seat)
+  if not roster.rest_faults(squad, seat.volunteer, kept).is_empty() { return [] }
+
+  busy = kept.map(id => roster.shifts[id].hours)
+  accepted.keys().filter(
+    id => roster.shifts.get(id) is some(shift)
+      and not shift.crew.has(seat.volunteer)
+      and busy.all(hours => hours.is_clear_of(shift.hours, squad.min_rest))
+  )
+}
+
+// The shifts that the volunteer still works after leaving this seat.
+fn kept_shifts(roster: Roster, seat: Seat) -> List<Text> {
+  claim every id: Text {
+    result.has(id) == (id != seat.shift and roster.works(seat.volunteer, id))
+  }
+
+  roster.shifts_of(seat.volunteer).filter(id => id != seat.shift)
+}
+
 // Judges one volunteer's part in a trade. Nobody moves twice in a circle, so this doesn't depend on
 // the rest of it.
-internal fn move_refusal(roster: Roster, squad: Squad, seat: Seat, destination: Str) -> Refusal? {
+fn move_refusal(roster: Roster, squad: Squad, seat: Seat, destination: Str) -> Refusal? {
   require roster.shifts.has(destination)
   claim (result is none) == may_move(roster, squad, seat, destination)
   claim if result is some(refusal) { move_deserves(roster, squad, seat, destination, refusal) }
@@ -175,8 +203,7 @@ internal fn move_refusal(roster: Roster, squad: Squad, seat: Seat, destination: 
     return :already_on_shift(Seat { ..seat, shift: destination })
   }
 
-  var ids = roster.shifts_of(seat.volunteer)
-  ids.retain(id => id != seat.shift)
+  var ids = kept_shifts(roster, seat)
   ids.push(destination)
   prove every id: Text { ids.has(id) == would_work(roster, seat, destination, id) }
   faults = roster.rest_faults(squad, seat.volunteer, ids)
