@@ -14,6 +14,7 @@ ROLES = {"driver": "driver", "medic": "medic", "nurse": "medic"}
 
 # The shifts that someone would take for this one.
 WISHES = {
+    "nothing": lambda shift: [],
     "any": lambda shift: range(SHIFTS),
     "ten": lambda shift: random.Random(shift).sample(range(SHIFTS), 10),
     "days": lambda shift: range(0, SHIFTS, 2),
@@ -41,9 +42,27 @@ def make_year(teams, wishes):
         )
         for name, wish in zip(crew, wishes):
             accepts = [f"s{other}" for other in WISHES[wish](n)]
-            roster["offers"].append({"volunteer": name, "shift": f"s{n}", "accepts": accepts})
+            if accepts:
+                roster["offers"].append({"volunteer": name, "shift": f"s{n}", "accepts": accepts})
 
     return squad, roster
+
+
+def add_position(squad, roster):
+    squad["mixes"]["ambulance"].append("medic")
+
+
+def add_flexible_driver(squad, roster):
+    """The last shift's driver becomes a medic too, and has the oldest offer, for any shift."""
+    last = roster["shifts"][-1]
+    seat = {"volunteer": last["crew"][0], "shift": last["id"]}
+    squad["volunteers"][seat["volunteer"]].append("medic")
+    others = [offer for offer in roster["offers"] if not seat.items() <= offer.items()]
+    roster["offers"] = [{**seat, "accepts": [shift["id"] for shift in roster["shifts"]]}, *others]
+
+
+def drop_last_nurse(squad, roster):
+    roster["shifts"][-1]["crew"].pop()
 
 
 def run(command, squad, roster, limit):
@@ -68,19 +87,28 @@ def run(command, squad, roster, limit):
 LIMIT = math.ceil(50 * run("check", *make_year(40, ["any"] * 3), limit=60)[1])
 
 
-def list_trades(title, squad, roster):
-    print(title, end=": ", flush=True)
+def list_trades(teams, wishes, *changes):
+    print(teams, "teams want", *wishes, *[change.__name__ for change in changes], end=": ", flush=True)
+    squad, roster = make_year(teams, wishes)
+    for change in changes:
+        change(squad, roster)
+
     lines, seconds = run("list", squad, roster, LIMIT)
     print(f"{seconds:.1f} s of {LIMIT}")
     return [line for line in lines if not line.startswith((" ", "There", "No trade"))]
 
 
 # Each of these twelve volunteers works over 180 shifts.
-assert len(list_trades("a small squad", *make_year(4, ["any"] * 3))) == 20
+assert len(list_trades(4, ["any"] * 3)) == 20
+
+# These have millions of circles, and each goes through a shift that can't have its mix.
+assert list_trades(40, ["any"] * 3, add_position) == []
+assert list_trades(40, ["later"] * 3, add_flexible_driver, drop_last_nurse) == []
+assert list_trades(40, ["nothing", "later", "later"], add_flexible_driver) == []
 
 # Neither the size of the squad nor what it wishes for may make the listing slow.
 rng = random.Random(1)
 for wish in WISHES:
     for teams in [rng.randint(2, 5), rng.randint(6, 60)]:
-        trades = list_trades(f"{teams} teams want {wish}", *make_year(teams, [wish] * 3))
-        assert not (trades and wish in ["earlier", "later"])
+        trades = list_trades(teams, [wish] * 3)
+        assert not (trades and wish in ["nothing", "earlier", "later"])
