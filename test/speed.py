@@ -52,6 +52,15 @@ def add_position(squad, roster):
     squad["mixes"]["ambulance"].append("medic")
 
 
+def misspell_position(squad, roster):
+    squad["mixes"]["ambulance"][0] = "Driver"
+
+
+def drop_nurses(squad, roster):
+    for shift in roster["shifts"]:
+        shift["crew"].pop()
+
+
 def add_flexible_driver(squad, roster):
     """The last shift's driver becomes a medic too, and has the oldest offer, for any shift."""
     last = roster["shifts"][-1]
@@ -87,6 +96,10 @@ def run(command, squad, roster, limit):
 LIMIT = math.ceil(50 * run("check", *make_year(40, ["any"] * 3), limit=60)[1])
 
 
+def shuffle_offers(squad, roster):
+    random.Random(1).shuffle(roster["offers"])
+
+
 def list_trades(teams, wishes, *changes):
     print(teams, "teams want", *wishes, *[change.__name__ for change in changes], end=": ", flush=True)
     squad, roster = make_year(teams, wishes)
@@ -112,3 +125,9 @@ for wish in WISHES:
     for teams in [rng.randint(2, 5), rng.randint(6, 60)]:
         trades = list_trades(teams, [wish] * 3)
         assert not (trades and wish in ["nothing", "earlier", "later"])
+
+# Nor may shifts that no trade could staff, whatever the reason and whoever wants them.
+for spoil in [add_position, misspell_position, drop_nurses] * 2:
+    wishes = rng.choices(["any", "days", "nights", "earlier", "later"], k=3)
+    changes = rng.sample([shuffle_offers, add_flexible_driver], rng.randint(0, 2))
+    assert list_trades(rng.randint(2, 60), wishes, *changes, spoil) == []
