@@ -1,6 +1,7 @@
 // Proposes circles of offers. It skips those that can't work, and leaves the verdict on the rest to
 // Trade.refusal.
 import ./mix
+import ./partners { is_in_joint_trade }
 import ./roster { Roster, Seat }
 import ./shortlist { Shortlist }
 import ./squad { Squad }
@@ -18,7 +19,7 @@ internal type Circles { seats: List<Seat>, links: List<List<Link>>, takers: List
   }
 
 // A move to the seat of offer `to`. One that would leave that shift without its mix is kept, with
-// `needs_partner` set, since a second change to the same crew may restore the mix.
+// `needs_partner` set, if a second change to the same crew might restore the mix.
 type Link { to: Int, needs_partner: Bool }
 
 internal fn Circles.new(roster: Roster, squad: Squad) -> Circles {
@@ -32,7 +33,8 @@ internal fn Circles.new(roster: Roster, squad: Squad) -> Circles {
     offers_of.get_or_insert(seat.shift, []).push(offer)
   }
 
-  links = seats.map(seat => links_from(seat, seats, offers_of, roster, squad))
+  partner_helps = seats.map(seat => partners.might_help(seat, roster, squad))
+  links = seats.map(seat => links_from(seat, seats, offers_of, partner_helps, roster, squad))
   takers = takers_by(links)
   Circles { seats, links, takers }
 }
@@ -42,11 +44,16 @@ fn links_from(
   seat: Seat,
   seats: [Seat],
   offers_of: Map<Text, List<Int>>,
+  partner_helps: [Bool],
   roster: Roster,
   squad: Squad,
 ) -> List<Link> {
   proved require indexes_shifts(offers_of, seats)
   proved require every taken in seats { roster.shifts.has(taken.shift) }
+  proved require partner_helps.size == seats.size and every to, taken in seats {
+    if is_in_joint_trade(taken, roster, squad) { partner_helps[to] }
+  }
+
   claim are_in_order(result, seats.size)
   claim are_links_of(seat, result, seats, roster, squad)
 
@@ -55,7 +62,9 @@ fn links_from(
   for tried, id in ids {
     invariant every link in found { is_fair(link, seat, seats, roster, squad) }
     invariant every to, taken in seats {
-      if ids[..tried].has(taken.shift) { reaches(found, to) }
+      if ids[..tried].has(taken.shift) and may_keep_mix(seat.volunteer, taken, roster, squad) {
+        reaches(found, to)
+      }
     }
 
     offers = offers_of.get(id) else continue
@@ -63,12 +72,15 @@ fn links_from(
     for at, to in offers {
       invariant every link in found { is_fair(link, seat, seats, roster, squad) }
       invariant every link in earlier { found.has(link) }
-      invariant every done in offers[..at] { reaches(found, done) }
+      invariant every done in offers[..at] {
+        if may_keep_mix(seat.volunteer, seats[done], roster, squad) { reaches(found, done) }
+      }
 
       // allow(slow-guard): there are only two seats.
       swap = Trade { seats: [seat, seats[to]] }
       proof only_change_decides_mix(swap, 0, roster, squad)
-      found.push(Link { to, needs_partner: not swap.leaves_mix(roster, squad, id) })
+      needs_partner = not swap.leaves_mix(roster, squad, id)
+      if not needs_partner or partner_helps[to] { found.push(Link { to, needs_partner }) }
     }
   }
 

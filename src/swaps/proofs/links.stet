@@ -15,8 +15,16 @@ spec fn are_links_of(
   squad: Squad,
 ) -> Bool {
   (every link in links { is_fair(link, seat, seats, roster, squad) }) and every to, taken in seats {
-    if may_move(roster, squad, seat, taken.shift) { reaches(links, to) }
+    if may_move(roster, squad, seat, taken.shift)
+        and may_keep_mix(seat.volunteer, taken, roster, squad) {
+      reaches(links, to)
+    }
   }
+}
+
+// The shift can have its mix with this volunteer in the seat, or with several changes to its crew.
+spec fn may_keep_mix(volunteer: Text, taken: Seat, roster: Roster, squad: Squad) -> Bool {
+  can_replace(volunteer, taken, roster, squad) or is_in_joint_trade(taken, roster, squad)
 }
 
 spec fn reaches(links: [Link], to: Int) -> Bool {

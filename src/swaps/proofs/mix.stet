@@ -78,3 +78,24 @@ spec fn stand_in(open: Int, posts: [Int?], asked: [Bool], lineup: [Int], member:
   if not (0 <= member < posts.size and member < asked.size) { return lineup.get(open) else member }
   if asked[member] and posts[member] is some(post) { lineup.get(post) else member } else { member }
 }
+
+// A crew that has its mix has someone for each position, and so does any group that it's part of.
+internal proof fn more_people_have_lineup(
+  squad: Squad,
+  crew: [Text],
+  group: [Text],
+  needs: [Text],
+) {
+  require has_lineup(squad, crew, needs), crew.all_distinct(member => member)
+  require every member in crew { group.has(member) }
+  claim crew.size >= needs.size and has_lineup(squad, group, needs)
+
+  prove every lineup: List<Int> {
+    if is_lineup(squad, crew, needs, lineup) {
+      crew.size >= needs.size and has_lineup(squad, group, needs)
+    }
+  } by {
+    pigeonhole_in_range(lineup, member => member, 0, crew.size)
+    prove is_lineup(squad, group, needs, lineup.map(member => group.find(crew[member]) else 0))
+  }
+}

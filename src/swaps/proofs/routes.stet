@@ -54,8 +54,9 @@ proof fn allowed_trade_is_route(
 
   prove every at, from in route { circles.links_to(route, from, next(at, route.size)) } by {
     to = next(at, route.size)
-    prove reaches(circles.links[from], route[to])
     only_change_decides_mix(trade, at, roster, squad)
+    prove may_keep_mix(trade.seats[at].volunteer, trade.seats[to], roster, squad)
+    prove reaches(circles.links[from], route[to])
     prove circles.has_partner(route, to)
       or can_replace(trade.seats[at].volunteer, trade.seats[to], roster, squad)
   }
