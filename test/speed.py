@@ -11,16 +11,17 @@ import subprocess
 SHIFTS = 730
 START = datetime.datetime(2027, 1, 1, 7, tzinfo=datetime.timezone.utc)
 ROLES = {"driver": "driver", "medic": "medic", "nurse": "medic"}
+IDS = [f"s{n}" for n in range(SHIFTS)]
 
 # The shifts that someone would take for this one.
 WISHES = {
     "nothing": lambda shift: [],
-    "any": lambda shift: range(SHIFTS),
-    "ten": lambda shift: random.Random(shift).sample(range(SHIFTS), 10),
-    "days": lambda shift: range(0, SHIFTS, 2),
-    "nights": lambda shift: range(1, SHIFTS, 2),
-    "earlier": lambda shift: range(shift),
-    "later": lambda shift: range(shift + 1, SHIFTS),
+    "any": lambda shift: IDS,
+    "ten": lambda shift: random.Random(shift).sample(IDS, 10),
+    "days": lambda shift: IDS[0::2],
+    "nights": lambda shift: IDS[1::2],
+    "earlier": lambda shift: IDS[:shift],
+    "later": lambda shift: IDS[shift + 1:],
 }
 
 
@@ -38,12 +39,12 @@ def make_year(teams, wishes):
     for n in range(SHIFTS):
         crew = [f"{role}{n % teams}" for role in ROLES]
         roster["shifts"].append(
-            {"id": f"s{n}", "start": start(n), "end": start(n + 1), "mix": "ambulance", "crew": crew}
+            {"id": IDS[n], "start": start(n), "end": start(n + 1), "mix": "ambulance", "crew": crew}
         )
         for name, wish in zip(crew, wishes):
-            accepts = [f"s{other}" for other in WISHES[wish](n)]
+            accepts = WISHES[wish](n)
             if accepts:
-                roster["offers"].append({"volunteer": name, "shift": f"s{n}", "accepts": accepts})
+                roster["offers"].append({"volunteer": name, "shift": IDS[n], "accepts": accepts})
 
     return squad, roster
 
@@ -54,6 +55,14 @@ def add_position(squad, roster):
 
 def misspell_position(squad, roster):
     squad["mixes"]["ambulance"][0] = "Driver"
+
+
+def require_two_drivers(squad, roster):
+    squad["mixes"]["ambulance"][1] = "driver"
+
+
+def let_a_medic_drive(squad, roster):
+    squad["volunteers"]["medic0"].append("driver")
 
 
 def drop_nurses(squad, roster):
@@ -67,7 +76,7 @@ def add_flexible_driver(squad, roster):
     seat = {"volunteer": last["crew"][0], "shift": last["id"]}
     squad["volunteers"][seat["volunteer"]].append("medic")
     others = [offer for offer in roster["offers"] if not seat.items() <= offer.items()]
-    roster["offers"] = [{**seat, "accepts": [shift["id"] for shift in roster["shifts"]]}, *others]
+    roster["offers"] = [{**seat, "accepts": IDS}, *others]
 
 
 def drop_last_nurse(squad, roster):
@@ -118,6 +127,11 @@ assert len(list_trades(4, ["any"] * 3)) == 20
 assert list_trades(40, ["any"] * 3, add_position) == []
 assert list_trades(40, ["later"] * 3, add_flexible_driver, drop_last_nurse) == []
 assert list_trades(40, ["nothing", "later", "later"], add_flexible_driver) == []
+
+# In these, two changes to a crew could keep its mix, but no circle of four makes such changes.
+assert list_trades(40, ["later", "earlier", "earlier"], shuffle_offers) == []
+list_trades(40, ["later", "earlier", "earlier"], shuffle_offers, let_a_medic_drive)
+assert list_trades(40, ["any"] * 3, require_two_drivers) == []
 
 # Neither the size of the squad nor what it wishes for may make the listing slow.
 rng = random.Random(1)
