@@ -21,6 +21,7 @@ assert list_trades(40, ["nothing", "later", "later"], add_flexible_driver) == []
 assert list_trades(40, ["later", "earlier", "earlier"], shuffle_offers) == []
 list_trades(40, ["later", "earlier", "earlier"], shuffle_offers, let_a_medic_drive)
 assert list_trades(40, ["any"] * 3, require_two_drivers) == []
+list_trades(16, ["earlier", "any", "any"], let_a_medic_drive, require_two_drivers)
 
 # Neither the size of the squad nor what it wishes for may make the listing slow.
 rng = random.Random(1)

@@ -10,7 +10,12 @@ import ./trade { Trade, any_seat_can_start, are_ranked, destinations, may_move }
 part proofs/links, proofs/pruning, proofs/routes, proofs/ranking
 
 // Who could take whose seat. An offer is numbered by its place in `seats`, oldest first.
-internal type Circles { seats: List<Seat>, links: List<List<Link>>, takers: List<List<Int>> }
+internal type Circles {
+  pub readonly max_people: Int,
+  seats: List<Seat>,
+  links: List<List<Link>>,
+  takers: List<List<Int>>,
+}
   claim @seats.all_distinct(seat => seat)
   claim @links.size == @seats.size and @takers.size == @seats.size
   claim every from in @links { are_in_order(from, @seats.size) }
@@ -22,8 +27,8 @@ internal type Circles { seats: List<Seat>, links: List<List<Link>>, takers: List
 // `needs_partner` set, if a second change to the same crew might restore the mix.
 type Link { to: Int, needs_partner: Bool }
 
-internal fn Circles.new(roster: Roster, squad: Squad) -> Circles {
-  claim result.describes(roster, squad)
+internal fn Circles.new(roster: Roster, squad: Squad, max_people: Int) -> Circles {
+  claim result.describes(roster, squad) and result.max_people == max_people
 
   seats = roster.offers.keys().filter(seat => roster.works(seat.volunteer, seat.shift))
   var offers_of = Map<Text, List<Int>>()
@@ -33,10 +38,11 @@ internal fn Circles.new(roster: Roster, squad: Squad) -> Circles {
     offers_of.get_or_insert(seat.shift, []).push(offer)
   }
 
-  partner_helps = seats.map(seat => partners.might_help(seat, roster, squad))
-  links = seats.map(seat => links_from(seat, seats, offers_of, partner_helps, roster, squad))
+  partner_helps = partners.might_help(seats, max_people, roster, squad)
+  links =
+    seats.map(seat => links_from(seat, seats, offers_of, partner_helps, max_people, roster, squad))
   takers = takers_by(links)
-  Circles { seats, links, takers }
+  Circles { max_people, seats, links, takers }
 }
 
 // The moves that the volunteer in this seat could make, in the order of the offers they lead to.
@@ -45,24 +51,26 @@ fn links_from(
   seats: [Seat],
   offers_of: Map<Text, List<Int>>,
   partner_helps: [Bool],
+  max_people: Int,
   roster: Roster,
   squad: Squad,
 ) -> List<Link> {
   proved require indexes_shifts(offers_of, seats)
   proved require every taken in seats { roster.shifts.has(taken.shift) }
   proved require partner_helps.size == seats.size and every to, taken in seats {
-    if is_in_joint_trade(taken, roster, squad) { partner_helps[to] }
+    if is_in_joint_trade(taken, max_people, roster, squad) { partner_helps[to] }
   }
 
   claim are_in_order(result, seats.size)
-  claim are_links_of(seat, result, seats, roster, squad)
+  claim are_links_of(seat, result, seats, max_people, roster, squad)
 
   var found = List<Link>()
   ids = destinations(roster, squad, seat)
   for tried, id in ids {
     invariant every link in found { is_fair(link, seat, seats, roster, squad) }
     invariant every to, taken in seats {
-      if ids[..tried].has(taken.shift) and may_keep_mix(seat.volunteer, taken, roster, squad) {
+      if ids[..tried].has(taken.shift)
+          and may_keep_mix(seat.volunteer, taken, max_people, roster, squad) {
         reaches(found, to)
       }
     }
@@ -73,7 +81,9 @@ fn links_from(
       invariant every link in found { is_fair(link, seat, seats, roster, squad) }
       invariant every link in earlier { found.has(link) }
       invariant every done in offers[..at] {
-        if may_keep_mix(seat.volunteer, seats[done], roster, squad) { reaches(found, done) }
+        if may_keep_mix(seat.volunteer, seats[done], max_people, roster, squad) {
+          reaches(found, done)
+        }
       }
 
       // allow(slow-guard): there are only two seats.
@@ -105,22 +115,22 @@ fn takers_by(links: [List<Link>]) -> List<List<Int>> {
 
 // Proposes each circle once, starting at its oldest offer, until the shortlist is full. Smaller
 // circles come first, and those of one size are in the order of their offers.
-internal fn Circles.propose(self, max_people: Int, edit shortlist: Shortlist) {
+internal fn Circles.propose(self, edit shortlist: Shortlist) {
   proved require @describes(shortlist.roster, shortlist.squad)
   proved require shortlist.trades.is_empty() and shortlist.has_room()
   claim shortlist.continues(old shortlist) and (shortlist.has_room() or shortlist.is_full())
   claim are_ranked(shortlist.trades, @seats)
-  claim every listed in shortlist.trades { listed.seats.size <= max_people }
+  claim every listed in shortlist.trades { listed.seats.size <= @max_people }
   claim every trade: Trade {
-    if trade.seats.size <= max_people and @deserves_place(trade, shortlist) {
+    if trade.seats.size <= @max_people and @deserves_place(trade, shortlist) {
       shortlist.covers(trade)
     }
   }
 
   volunteers = Set.of(@seats.map(seat => seat.volunteer))
-  for size in 2..min(max_people, volunteers.size) + 1 {
+  for size in 2..min(@max_people, volunteers.size) + 1 {
     invariant every listed in shortlist.trades {
-      listed.seats.size < size and listed.seats.size <= max_people
+      listed.seats.size < size and listed.seats.size <= @max_people
     }
 
     invariant every route: List<Int> {
@@ -157,7 +167,7 @@ internal fn Circles.propose(self, max_people: Int, edit shortlist: Shortlist) {
   }
 
   prove every trade: Trade {
-    if trade.seats.size <= max_people { shortlist.covers(trade) }
+    if trade.seats.size <= @max_people { shortlist.covers(trade) }
   } by {
     routes_cover_trade(self, trade, shortlist)
   }

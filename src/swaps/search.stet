@@ -39,9 +39,9 @@ pub fn find_trades(
     }
   }
 
-  circles = Circles(roster, squad)
+  circles = Circles(roster, squad, max_people)
   var shortlist = Shortlist(roster, squad, limit)
-  circles.propose(max_people, edit shortlist)
+  circles.propose(edit shortlist)
   proof stale_offers_dont_count(circles, roster, squad)
   shortlist.trades
 }

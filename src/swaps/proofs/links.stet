@@ -4,27 +4,37 @@ part of circles
 // It has each offer that isn't stale, and that offer's links.
 internal spec fn Circles.describes(self, roster: Roster, squad: Squad) -> Bool {
   @seats == roster.offers.keys().filter(seat => roster.works(seat.volunteer, seat.shift))
-    and every from, seat in @seats { are_links_of(seat, @links[from], @seats, roster, squad) }
+    and every from, seat in @seats {
+      are_links_of(seat, @links[from], @seats, @max_people, roster, squad)
+    }
 }
 
 spec fn are_links_of(
   seat: Seat,
   links: [Link],
   seats: [Seat],
+  max_people: Int,
   roster: Roster,
   squad: Squad,
 ) -> Bool {
   (every link in links { is_fair(link, seat, seats, roster, squad) }) and every to, taken in seats {
     if may_move(roster, squad, seat, taken.shift)
-        and may_keep_mix(seat.volunteer, taken, roster, squad) {
+        and may_keep_mix(seat.volunteer, taken, max_people, roster, squad) {
       reaches(links, to)
     }
   }
 }
 
 // The shift can have its mix with this volunteer in the seat, or with several changes to its crew.
-spec fn may_keep_mix(volunteer: Text, taken: Seat, roster: Roster, squad: Squad) -> Bool {
-  can_replace(volunteer, taken, roster, squad) or is_in_joint_trade(taken, roster, squad)
+spec fn may_keep_mix(
+  volunteer: Text,
+  taken: Seat,
+  max_people: Int,
+  roster: Roster,
+  squad: Squad,
+) -> Bool {
+  can_replace(volunteer, taken, roster, squad)
+    or is_in_joint_trade(taken, max_people, roster, squad)
 }
 
 spec fn reaches(links: [Link], to: Int) -> Bool {

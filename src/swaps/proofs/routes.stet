@@ -3,6 +3,7 @@ part of circles
 
 proof fn routes_cover_trade(circles: Circles, trade: Trade, shortlist: Shortlist) {
   require circles.describes(shortlist.roster, shortlist.squad)
+  require trade.seats.size <= circles.max_people
 
   spec first = trade.oldest_offer(circles.seats)
 
@@ -50,12 +51,19 @@ proof fn allowed_trade_is_route(
 ) {
   require circles.describes(roster, squad), trade.is_allowed(roster, squad)
   require circles.spells(route, trade), every offer in route { offer >= route[0] }
+  require trade.seats.size <= circles.max_people
   claim circles.is_route(route)
 
   prove every at, from in route { circles.links_to(route, from, next(at, route.size)) } by {
     to = next(at, route.size)
     only_change_decides_mix(trade, at, roster, squad)
-    prove may_keep_mix(trade.seats[at].volunteer, trade.seats[to], roster, squad)
+    prove may_keep_mix(
+      trade.seats[at].volunteer,
+      trade.seats[to],
+      circles.max_people,
+      roster,
+      squad,
+    )
     prove reaches(circles.links[from], route[to])
     prove circles.has_partner(route, to)
       or can_replace(trade.seats[at].volunteer, trade.seats[to], roster, squad)
