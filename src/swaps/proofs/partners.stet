@@ -41,12 +41,12 @@ proof fn short_joint_trade_is_figure_eight(
   claim trade.seats.size > 4
     or any turned: Trade { is_figure_eight(turned, taken.shift, roster, squad) }
 
+  // Seats on one shift are never next to each other in the circle.
   prove every at, seat in trade.seats { trade.destination(at) != seat.shift }
 
   if trade.seats.size == 4 and not is_figure_eight(trade, taken.shift, roster, squad) {
     turned = Trade { seats: trade.seats[1..] + trade.seats[..1] }
     any_seat_can_start(trade, turned, 1, roster, squad)
-    prove is_figure_eight(turned, taken.shift, roster, squad)
   }
 }
 
@@ -67,8 +67,5 @@ proof fn new_crew_is_among(trade: Trade, taken: Seat, group: [Text], roster: Ros
   claim shift.crew.size >= shift.needs.size and mix.has_lineup(squad, group, shift.needs)
 
   crew = shift.crew.map(member => trade.successor(member, taken.shift))
-  prove every member in shift.crew { group.has(trade.successor(member, taken.shift)) }
-  prove crew.all_distinct(member => member)
-  prove trade.would_staff(roster, squad, taken.shift)
   mix.more_people_have_lineup(squad, crew, group, shift.needs)
 }

@@ -47,7 +47,7 @@ proof fn filter_keeps_oldest(offers: [Seat], one: Trade, other: Trade, roster: R
 
   if offers.size > 0 {
     filter_keeps_oldest(offers[1..], one, other, roster)
-    first_or_later(offers, one)
+    first_or_later(offers, one)    // This trade has the oldest offer, or its place moves by one.
     first_or_later(offers, other)  // Both trades take the same step.
   }
 }

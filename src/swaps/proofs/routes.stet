@@ -64,8 +64,5 @@ proof fn allowed_trade_is_route(
       roster,
       squad,
     )
-    prove reaches(circles.links[from], route[to])
-    prove circles.has_partner(route, to)
-      or can_replace(trade.seats[at].volunteer, trade.seats[to], roster, squad)
   }
 }
