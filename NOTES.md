@@ -1,9 +1,10 @@
 # Notes
 
 ## Open questions
-- **What if the roster already breaks a rule?** The spec says that volunteers "still" get their rest and that shifts "keep" their mix. We take it that one short-handed shift shouldn't freeze the whole roster. So a trade has to leave everyone in it with all their rest, and every shift that it touches with its full mix, even if they lacked those before. A fault elsewhere is reported, but doesn't stop the trade.
-- **Can a shift that has begun be traded?** The spec doesn't mention the present, so the program never reads the clock. An offer stands until it's used, or the coordinator removes it.
-- **Can one person give up two shifts in one circle?** We take it that they can't. Two people on the same shift can be in one circle.
+- **What if the roster already breaks a rule?** The spec says that volunteers "still" get their rest and that shifts "keep" their mix. We take it that one short-handed shift shouldn't freeze the whole roster. So a trade has to leave everyone in it with all their rest, and every shift that it touches with its full mix, even if they lacked those before. A fault elsewhere is reported, but doesn't stop the trade. So someone with a short rest that's long past can't trade until those shifts are taken out of the file. The alternative is to refuse only the short rests that a trade would add.
+- **Can a shift that has begun be traded?** The spec doesn't mention the present, so the program never reads the clock. An offer stands until it's used, or the coordinator removes it. So a shift that's over can be traded for one that's still to come.
+- **Can one person give up two shifts in one circle?** We take it that they can't. Two people on the same shift can be in one circle. So two swaps between the same people aren't found if they only work together.
+- **Should an offer of a shift that its volunteer doesn't work come back to life?** It's ignored without a warning, and stays in the file. It counts again if they get that shift, so a forgotten offer can trade away a shift that they've just asked for. The alternative is to warn of such offers, or to remove them.
 
 ## Rules that must always hold
 1. No trade costs me my rest, or puts me in two places at once.
@@ -19,7 +20,6 @@
 - Nobody can take a place on a shift that they're already on.
 - Circles in which the same people give up and take the same shifts are one trade.
 - A circle is listed starting from its oldest offer. Those that tie in size and oldest offer are ranked by the age of the next offer round the circle, and so on.
-- An offer of a shift that its volunteer doesn't work is ignored, and stays in the file. It counts again if they get that shift.
 - Names are matched exactly, and can't be blank or have control characters. Two volunteers' names can't differ only in case or in the spaces around them.
 - A file is refused if it has an unknown field, names an unknown volunteer, shift or mix, or repeats a shift, an offer or a member of a crew.
 - `apply` reformats the roster file, but keeps its order and the way its times were written.

@@ -1,6 +1,6 @@
 # Shift swap cycle finder
 
-A library and a small command that find circles of shift trades, where one volunteer takes a second's shift, the second takes a third's, and the last takes the first's. A trade is applied whole or not at all, and never costs anyone their rest or a shift its required mix.
+A library and a small command that find circles of shift trades, where one volunteer takes a second's shift, the second takes a third's, and the last takes the first's. Each person in a circle gives up exactly one shift. A trade is applied whole or not at all, and never costs anyone their rest or a shift its required mix.
 
 ## The command
 
@@ -22,11 +22,11 @@ Build it with `stet build -o tmp/swaps`, and try it on a copy of the example:
     $ tmp/swaps check example/squad.json tmp/roster.json
     Everyone gets their rest, and every shift has its mix.
 
-- `list` shows the best 20 trades of up to 4 people. Trades with fewer people come first, and then those with the oldest offer. `--top N`, `--all` and `--max-people N` change the numbers, though each extra person can multiply the search time. Listed trades may compete with each other.
+- `list` shows the best 20 trades of up to 4 people. Trades with fewer people come first, and then those with the oldest offer. `--top N`, `--all` and `--max-people N` change the numbers. Each person beyond four can multiply the search time, to minutes or more if the offers accept many shifts. Listed trades may compete with each other.
 - `apply` takes a trade's first line from `list`. It checks the trade again, moves everyone, and removes the offers that were used.
 - `check` reports every short rest and missing mix.
 
-The exit code is 1 for a refused trade or a failed check, and 2 for a bad command line or a file that can't be read, understood or saved.
+The exit code is 1 for a refused trade or a failed check, and 2 for a bad command line or a file that can't be read, understood or saved. It's 101 if the output can't be written, though `apply` has made its trade by then.
 
 ## The files
 
@@ -81,8 +81,9 @@ Proved of the files:
 Checked on every save: that the new text has no half of a surrogate pair, which the proof that it reads back needs, and which the JSON library doesn't promise. If it had one, the command would stop before saving. The proofs also assume the claims of Stet's own libraries, such as those for JSON and times.
 
 Only tested:
-- The small lookups that the claims share with the code: who works a shift, who holds a qualification, and who moves where in a circle. A brute-force model checks them, along with the order of trades that tie, and that no fault is named twice.
+- The small lookups that the claims share with the code: who works a shift, who holds a qualification, what counts as a circle, and who moves where in one. A brute-force model checks them, along with the order of trades that tie, and that no fault is named twice.
 - How the commands read their arguments, pass them to the library and print its answers. The model is run against all three commands, and against the file that each `apply` saves.
 - Which squad files are refused, that bad names and unknown fields are refused, and the wording of mistakes and refusals.
 - The saved roster is the old one or the new one after a crash, a power cut or a disk failure, and two commands at once take turns.
-- That the program finishes, and doesn't panic. test/large.py runs a year of 730 shifts with 2,190 offers. Listing takes under a second if each accepts ten shifts, and about ten seconds if each accepts them all.
+- That the program finishes, and doesn't panic. test/large.py runs a year of 730 shifts with 2,190 offers.
+- How long a listing takes. For that year, the best 20 trades of up to four people take under a second if each offer accepts ten shifts, and a few seconds if each accepts hundreds. test/speed.py and slow/speed.py check a time limit on small and large squads, opposing wishes and shifts that lack their mix. Some other roster may take longer.
