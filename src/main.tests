@@ -167,6 +167,41 @@ test "a fault elsewhere doesn't stop a trade" with scenarios {
   })
 }
 
+// The example, with these entries at the ends of its lists.
+fn example_with(offers: [Str]) -> Text {
+  example_roster.replace("\n  ]\n", offers.map(entry => ",{entry}").join("") + "]")
+}
+
+// Of these, only Dee is on the shift that's offered.
+const extra_offers = [
+  `{"volunteer": "Gus", "shift": "fri-night", "accepts": ["mon-day"]}`,
+  `{"volunteer": "Dee", "shift": "mon-day", "accepts": ["fri-night"]}`,
+  `{"volunteer": "Gus", "shift": "fri-day", "accepts": ["mon-day"]}`,
+  `{"volunteer": "Ann", "shift": "fri-night", "accepts": ["wed-day"]}`,
+]
+
+const apply_swap = "apply squad roster Dee fri-night Gus wed-day"
+
+fn saved_offers() -> List<Text> {
+  source = read_file("roster") else panic("there's a roster file")
+  roster = documents.read_roster(source, documents.read_rules(example_squad))
+  roster.offers.map((seat, _) => "{seat.volunteer} {seat.shift}")
+}
+
+test "a forgotten offer doesn't trade away a shift that was just taken" with scenarios {
+  with_example(() => {
+    write_file("roster", example_with(offers: extra_offers))
+    expect run_command(apply_swap).exit_code == 0
+    expect run_command("list squad roster").stdout == circle
+    expect run_command("apply squad roster Gus fri-night Dee mon-day")
+      == refused("Gus hasn't offered fri-night")
+    expect saved_offers() == [
+      "Ann mon-day", "Bob wed-day", "Cy fri-day", "Fay mon-day", "Dee mon-day", "Gus fri-day",
+      "Ann fri-night",
+    ]
+  })
+}
+
 fn words_for(offers: [Offer]) -> Text {
   offers.map(offer => "{offer.person} {offer.gives}").join(" ")
 }
