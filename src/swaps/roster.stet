@@ -31,6 +31,13 @@ pub fn Roster.works(self, volunteer: Str, id: Str) -> Bool {
   @shifts.get(id) is some(shift) and shift.crew.has(volunteer)
 }
 
+// No seat is on offer that its volunteer has taken since the earlier roster.
+pub spec fn Roster.offers_no_new_seat(self, earlier: Roster) -> Bool {
+  every seat, _ in @offers {
+    if @works(seat.volunteer, seat.shift) { earlier.works(seat.volunteer, seat.shift) }
+  }
+}
+
 // Of any two shifts that the volunteer works, one starts a full rest after the other ends.
 pub spec fn Roster.is_rested(self, squad: Squad, volunteer: Text) -> Bool {
   every id, shift in @shifts {

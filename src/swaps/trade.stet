@@ -264,6 +264,9 @@ pub fn Trade.apply(self, edit roster: Roster, squad: Squad) fails Refusal {
     if (old roster).is_staffed(squad, id) { roster.is_staffed(squad, id) }
   }
 
+  // Whatever the trade, nobody finds a shift that they've just taken on offer in their name.
+  claim roster.offers_no_new_seat(old roster)
+
   if @refusal(roster, squad) is some(refusal) { fail refusal }
 
   for id, edit shift in roster.shifts {
