@@ -4,7 +4,6 @@
 - **What if the roster already breaks a rule?** The spec says that volunteers "still" get their rest and that shifts "keep" their mix. We take it that one short-handed shift shouldn't freeze the whole roster. So a trade has to leave everyone in it with all their rest, and every shift that it touches with its full mix, even if they lacked those before. A fault elsewhere is reported, but doesn't stop the trade. So someone with a short rest that's long past can't trade until those shifts are taken out of the file. The alternative is to refuse only the short rests that a trade would add.
 - **Can a shift that has begun be traded?** The spec doesn't mention the present, so the program never reads the clock. An offer stands until it's used, or the coordinator removes it. So a shift that's over can be traded for one that's still to come.
 - **Can one person give up two shifts in one circle?** We take it that they can't. Two people on the same shift can be in one circle. So two swaps between the same people aren't found if they only work together.
-- **Should an offer of a shift that its volunteer doesn't work come back to life?** It's ignored without a warning, and stays in the file. It counts again if they get that shift, so a forgotten offer can trade away a shift that they've just asked for. The alternative is to warn of such offers, or to remove them.
 
 ## Rules that must always hold
 1. No trade costs me my rest, or puts me in two places at once.
@@ -13,6 +12,7 @@
 4. A trade happens completely, or the roster is untouched.
 5. A trade is judged when it's applied, by the roster it would leave once everyone has moved. It's refused only if it breaks one of the rules above.
 6. Every trade that's listed can be applied, and no possible trade of the length searched for is missed.
+7. A shift that I've just traded for isn't on offer in my name until I offer it afresh.
 
 ## Other rules
 - A gap of exactly the minimum rest is enough.

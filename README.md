@@ -23,7 +23,7 @@ Build it with `stet build -o tmp/swaps`, and try it on a copy of the example:
     Everyone gets their rest, and every shift has its mix.
 
 - `list` shows the best 20 trades of up to 4 people. Trades with fewer people come first, and then those with the oldest offer. `--top N`, `--all` and `--max-people N` change the numbers. Each person beyond four can multiply the search time, to minutes or more if the offers accept many shifts. Listed trades may compete with each other.
-- `apply` takes a trade's first line from `list`. It checks the trade again, moves everyone, and removes the offers that were used.
+- `apply` takes a trade's first line from `list`. It checks the trade again, moves everyone, and removes the offers that were used. It also removes any offer that one of them had of the shift that they take.
 - `check` reports every short rest and missing mix.
 
 The exit code is 1 for a refused trade or a failed check, and 2 for a bad command line or a file that can't be read, understood or saved. It's 101 if the output can't be written, though `apply` has made its trade by then.
@@ -64,7 +64,7 @@ Proved of a trade:
 - A crew passes for a mix exactly if each position can have a qualified person of its own.
 - Whoever had their rest before a trade has it afterward, and every shift that had its mix keeps it.
 - A trade is accepted exactly if everyone in it gives up a shift that they work and offered, for a new one that they accept, and the roster it leaves has those people rested and those shifts staffed.
-- An accepted trade moves all of its people and nobody else, and removes just the offers it used. A refused one leaves the roster as it was.
+- An accepted trade moves all of its people and nobody else, and removes just the offers it used and those that its people had of the shifts they take. So nobody is left offering a shift that they've just taken. A refused trade leaves the roster as it was.
 - The reason for a refusal is true, and is about one of that trade's moves or shifts.
 
 Proved of the search and the check:

@@ -119,7 +119,7 @@ pub fn apply_trade(source: Str, rules: Rules, trade: Trade) -> Text fails Invali
   proof filter_same(
     was.offers,
     entry => roster.offers.has(entry.seat()),
-    entry => not trade.seats.has(entry.seat()),
+    entry => not trade.ends_offer(entry.seat()),
   )
   prove was.becomes(document, trade)
   proof stays_valid(was, document, trade, before, roster, rules)

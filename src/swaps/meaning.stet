@@ -67,9 +67,9 @@ spec fn ShiftEntry.describes(self, shift: Shift, rules: Rules) -> Bool {
     and @crew == shift.crew
 }
 
-// `after` is this document with everyone in the trade moved, and without the offers that it used.
+// `after` is this document with everyone in the trade moved, and without the offers that it ends.
 spec fn RosterDocument.becomes(self, after: RosterDocument, trade: Trade) -> Bool {
-  after.offers == @offers.filter(entry => not trade.seats.has(entry.seat()))
+  after.offers == @offers.filter(entry => not trade.ends_offer(entry.seat()))
     and after.shifts.size == @shifts.size
     and every at, was in @shifts {
       after.shifts[at] == ShiftEntry { ..was, crew: after.shifts[at].crew }

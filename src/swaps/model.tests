@@ -93,6 +93,7 @@ pub fn World.after(self, circle: [Offer]) -> World? {
 
     next.duties[taken.gives].crew[try @duties[taken.gives].crew.find(taken.person)] = offer.person
     _ = next.offers.remove(try next.offers.find(offer))
+    next.offers.retain(other => other.person != offer.person or other.gives != taken.gives)
   }
 
   for offer in circle {

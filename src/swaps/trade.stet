@@ -227,16 +227,27 @@ pub spec fn Trade.leads_to(self, before: Roster, after: Roster) -> Bool {
   }
 }
 
-// `after` has the offers that the trade doesn't use, as they were and in the same order.
+// The trade ends each volunteer's offer of the shift that they give up, and of the one that they
+// take. The second is stale, and would otherwise count again as soon as they had moved.
+internal fn Trade.ends_offer(self, offered: Seat) -> Bool {
+  claim result == any at, seat in @seats {
+    offered == seat or (offered.volunteer == seat.volunteer and offered.shift == @destination(at))
+  }
+
+  at = @seats.find_where(seat => seat.volunteer == offered.volunteer) else return false
+  offered.shift == @seats[at].shift or offered.shift == @destination(at)
+}
+
+// `after` has the offers that the trade doesn't end, as they were and in the same order.
 pub spec fn Trade.keeps_other_offers(self, before: Roster, after: Roster) -> Bool {
-  kept = before.offers.entry_list().filter(offer => not @seats.has(offer.key))
+  kept = before.offers.entry_list().filter(offer => not @ends_offer(offer.key))
   after.offers.size == kept.size and every at, offer in after.offers.entry_list() {
     offer.key == kept[at].key and offer.value == kept[at].value
   }
 }
 
 // Checks the trade against the roster as it is now. Then it moves everyone and removes the offers
-// that were used, or else fails and changes nothing.
+// that it ends, or else fails and changes nothing.
 pub fn Trade.apply(self, edit roster: Roster, squad: Squad) fails Refusal {
   claim succeeds == @is_allowed(old roster, squad)
   claim if fails { identical(roster, old roster) }
@@ -247,7 +258,7 @@ pub fn Trade.apply(self, edit roster: Roster, squad: Squad) fails Refusal {
 
   claim if succeeds {
     every seat: Seat {
-      if @seats.has(seat) {
+      if @ends_offer(seat) {
         not roster.offers.has(seat)
       } else {
         identical(roster.offers.get(seat), (old roster).offers.get(seat))
@@ -273,7 +284,7 @@ pub fn Trade.apply(self, edit roster: Roster, squad: Squad) fails Refusal {
     shift.crew = shift.crew.map(member => @successor(member, id))
   }
 
-  roster.offers.retain((seat, _) => not @seats.has(seat))
+  roster.offers.retain((seat, _) => not @ends_offer(seat))
   prove @leads_to(old roster, roster)
   proof judgment_is_of_the_result(self, old roster, roster, squad)
   proof moves_only_the_traders(self, old roster, roster)

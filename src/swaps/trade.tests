@@ -99,6 +99,16 @@ test "applying moves everyone, and uses up just their offers" {
   expect roster.offers.map((seat, _) => seat.volunteer) == ["max", "dee", "dan"]
 }
 
+test "applying also removes each person's offer of the shift that they take, and no other" {
+  var roster = three_medics([
+    "cy mon wed", "ann fri mon", "ann mon wed", "ann wed fri", "bob wed fri", "cy wed mon",
+    "cy fri mon", "bob fri", "bob mon wed", "max wed mon",
+  ])
+  trade_of("ann mon bob wed cy fri").apply(edit roster, sample_squad())
+  expect roster.offers.map((seat, _) => "{seat.volunteer} {seat.shift}")
+    == ["ann fri", "cy wed", "bob mon", "max wed"]
+}
+
 test "an earlier trade can spoil a later one, which then changes nothing" {
   var roster = roster_of(
     [

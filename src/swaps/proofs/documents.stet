@@ -34,21 +34,21 @@ proof fn describes_the_traded_roster(
   claim trade.leads_to(before, after)
   claim trade.keeps_other_offers(before, after)
 
-  filters_stay_in_step(was.offers, before.offers.entry_list(), trade.seats)
+  filters_stay_in_step(was.offers, before.offers.entry_list(), trade)
 }
 
 proof fn filters_stay_in_step(
   entries: [OfferEntry],
   offers: [MapEntry<Seat, Set<Text>>],
-  used: [Seat],
+  trade: Trade,
 ) {
   require lists_offers(entries, offers)
   claim lists_offers(
-    entries.filter(entry => not used.has(entry.seat())),
-    offers.filter(offer => not used.has(offer.key)),
+    entries.filter(entry => not trade.ends_offer(entry.seat())),
+    offers.filter(offer => not trade.ends_offer(offer.key)),
   )
 
   if entries.size > 0 {
-    filters_stay_in_step(entries[..entries.size - 1], offers[..offers.size - 1], used)
+    filters_stay_in_step(entries[..entries.size - 1], offers[..offers.size - 1], trade)
   }
 }
