@@ -26,6 +26,8 @@ Build it with `stet build -o tmp/swaps`, and try it on a copy of the example:
 - `apply` takes a trade's first line from `list`. It checks the trade again, moves everyone, and removes the offers that were used. It also removes any offer that one of them had of the shift that they take.
 - `check` reports every short rest and missing mix.
 
+An offer is stale if its volunteer isn't on its shift, and no trade uses it. `check` and `list` warn of each on standard error, as in `swaps: warning: Gus offers fri-night but isn't on it`. It isn't a fault, and doesn't change the exit code. If the coordinator puts that volunteer back on the shift by hand, their offer counts again.
+
 The exit code is 1 for a refused trade or a failed check, and 2 for a bad command line or a file that can't be read, understood or saved. It's 101 if the output can't be written, though `apply` has made its trade by then.
 
 ## The files
@@ -54,7 +56,7 @@ pub fn after_best_trade(squad_json: Str, roster_json: Str) -> Roster {
 }
 ```
 
-You can also build a `Squad`, a `Roster` and a `Trade` directly. `trade.refusal(roster, squad)` says why a trade can't be made, and `roster.faults(squad)` is the `check` command.
+You can also build a `Squad`, a `Roster` and a `Trade` directly. `trade.refusal(roster, squad)` says why a trade can't be made, `roster.faults(squad)` gives the faults that `check` reports, and `roster.stale_offers()` the offers that it warns of.
 
 ## What's proved, and what's tested
 
@@ -72,6 +74,7 @@ Proved of the search and the check:
 - No such trade is missed. If there's a limit, a trade is only left out when the list is full of trades that rank at least as high.
 - Trades with fewer people come first, and then those with the oldest offer.
 - Every short rest and missing mix is among the faults found, and every fault found is real. There are none exactly if everyone is rested and every shift has its mix.
+- The stale offers that are found are exactly those whose volunteer isn't on the shift.
 
 Proved of the files:
 - A squad or a roster that's accepted is read as it was written. A roster that decodes is accepted exactly if its times are valid, each shift ends after it starts, everything it names exists, and no shift, offer or member of a crew is repeated.
@@ -81,7 +84,7 @@ Proved of the files:
 Checked on every save: that the new text has no half of a surrogate pair, which the proof that it reads back needs, and which the JSON library doesn't promise. If it had one, the command would stop before saving. The proofs also assume the claims of Stet's own libraries, such as those for JSON and times.
 
 Only tested:
-- The small lookups that the claims share with the code: who works a shift, who holds a qualification, what counts as a circle, and who moves where in one. A brute-force model checks them, along with the order of trades that tie, and that no fault is named twice.
+- The small lookups that the claims share with the code: who works a shift, who holds a qualification, what counts as a circle, and who moves where in one. A brute-force model checks them, along with the order of stale offers and of trades that tie, and that no fault is named twice.
 - How the commands read their arguments, pass them to the library and print its answers. The model is run against all three commands, and against the file that each `apply` saves.
 - Which squad files are refused, that bad names and unknown fields are refused, and the wording of mistakes and refusals.
 - The saved roster is the old one or the new one after a crash, a power cut or a disk failure, and two commands at once take turns.

@@ -49,8 +49,10 @@ fn mistake_in(file: cli.File, reason: Str) -> Unusable {
 }
 
 fn check_roster(rules: Rules, roster_file: cli.File) -> u8 {
-  faults = load_roster(roster_file, rules).faults(rules.squad)
+  roster = load_roster(roster_file, rules)
+  faults = roster.faults(rules.squad)
   for fault in faults { Console.print(wording.fault(fault)) }
+  warn_of_stale_offers(roster)
   if not faults.is_empty() { return 1 }
 
   Console.print("Everyone gets their rest, and every shift has its mix.")
@@ -60,6 +62,7 @@ fn check_roster(rules: Rules, roster_file: cli.File) -> u8 {
 fn list_trades(rules: Rules, roster_file: cli.File, options: ListOptions) -> u8 {
   roster = load_roster(roster_file, rules)
   warn_of_faults(roster, rules)
+  warn_of_stale_offers(roster)
 
   limit: search.Limit? = if options.all { none } else { options.top + 1 }
   trades = search.find_trades(roster, rules.squad, options.max_people, limit)
@@ -132,6 +135,12 @@ fn warn_of_faults(roster: Roster, rules: Rules) {
     io.print_error(
       "swaps: warning: the roster has {count.with_noun("fault", "faults")}; see `swaps check`"
     )
+  }
+}
+
+fn warn_of_stale_offers(roster: Roster) {
+  for seat in roster.stale_offers() {
+    io.print_error("swaps: warning: {wording.stale_offer(seat)}")
   }
 }
 

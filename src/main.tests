@@ -31,6 +31,8 @@ const circle = """
 
   """
 
+const all_is_well = "Everyone gets their rest, and every shift has its mix.\n"
+
 test "list shows the best trades, and says if there are more" with scenarios {
   with_example(() => {
     for options in ["", "--top 2", "--top 1 --all"] {
@@ -46,8 +48,7 @@ test "list shows the best trades, and says if there are more" with scenarios {
 
 test "check reports faults, and list warns of them" with scenarios {
   with_example(() => {
-    expect run_command("check squad roster")
-      == CommandResult { stdout: "Everyone gets their rest, and every shift has its mix.\n" }
+    expect run_command("check squad roster") == CommandResult { stdout: all_is_well }
 
     write_file("squad", example_squad.replace("11h", "40h").replace(`"Cy": ["medic"]`, `"Cy": []`))
     expect run_command("check squad roster") == CommandResult {
@@ -202,6 +203,31 @@ test "a forgotten offer doesn't trade away a shift that was just taken" with sce
   })
 }
 
+const stale_warnings = [
+  "swaps: warning: Gus offers fri-night but isn't on it\n",
+  "swaps: warning: Gus offers fri-day but isn't on it\n",
+  "swaps: warning: Ann offers fri-night but isn't on it\n",
+]
+
+test "check and list warn of each stale offer, and apply doesn't" with scenarios {
+  with_example(() => {
+    write_file("roster", example_with(offers: extra_offers))
+    all_three = stale_warnings.join("")
+    expect run_command("check squad roster")
+      == CommandResult { stdout: all_is_well, stderr: all_three }
+    expect run_command("list squad roster")
+      == CommandResult { stdout: "{drivers_swap}{circle}", stderr: all_three }
+
+    applied = run_command(apply_swap)
+    expect applied.exit_code == 0 and applied.stderr == ""
+
+    last_two = stale_warnings[1..].join("")
+    expect run_command("check squad roster")
+      == CommandResult { stdout: all_is_well, stderr: last_two }
+    expect run_command("list squad roster") == CommandResult { stdout: circle, stderr: last_two }
+  })
+}
+
 fn words_for(offers: [Offer]) -> Text {
   offers.map(offer => "{offer.person} {offer.gives}").join(" ")
 }
@@ -216,10 +242,23 @@ fn moves_for(offers: [Offer]) -> Text {
   lines
 }
 
+fn stale_warnings_for(world: World) -> Text {
+  world.stale_offers()
+    .map(offer => "swaps: warning: {offer.person} offers {offer.gives} but isn't on it\n")
+    .join("")
+}
+
+fn fault_warning_for(world: World) -> Text {
+  count = world.faults().size
+  if count == 0 { return "" }
+  "swaps: warning: the roster has {count.with_noun("fault", "faults")}; see `swaps check`\n"
+}
+
 fn expect_faults_of(world: World) {
   faults = world.faults().map(fault => wording.fault(fault))
   checked = run_command("check squad roster")
   expect checked.exit_code == if faults.is_empty() { 0 } else { 1 }
+  expect checked.stderr == stale_warnings_for(world)
   if not faults.is_empty() {
     expect checked.stdout.lines().map(line => "{line}").sorted() == faults.sorted()
   }
@@ -237,6 +276,7 @@ fn expect_listing_of(world: World) -> List<List<Offer>> {
 
   listed = run_command("list squad roster")
   expect listed.exit_code == 0 and listed.stdout == expected
+  expect listed.stderr == fault_warning_for(world) + stale_warnings_for(world)
   best
 }
 

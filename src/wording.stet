@@ -1,6 +1,6 @@
-// Puts trades, faults and refusals into words for the coordinator.
+// Puts trades, faults, stale offers and refusals into words for the coordinator.
 import shlex
-import ./swaps/roster { Fault }
+import ./swaps/roster { Fault, Seat }
 import ./swaps/trade { Refusal, Trade }
 
 pub fn fault(found: Fault) -> Text {
@@ -10,6 +10,8 @@ pub fn fault(found: Fault) -> Text {
     :lacks_mix(shift) => "{shift} lacks its required mix"
   }
 }
+
+pub fn stale_offer(seat: Seat) -> Text { "{seat.volunteer} offers {seat.shift} but isn't on it" }
 
 pub fn refusal(reason: Refusal) -> Text {
   match reason {

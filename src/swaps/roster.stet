@@ -31,6 +31,15 @@ pub fn Roster.works(self, volunteer: Str, id: Str) -> Bool {
   @shifts.get(id) is some(shift) and shift.crew.has(volunteer)
 }
 
+// The offers whose volunteer isn't on the shift, oldest first. No trade can use them.
+pub fn Roster.stale_offers(self) -> List<Seat> {
+  claim every seat: Seat {
+    result.has(seat) == (@offers.has(seat) and not @works(seat.volunteer, seat.shift))
+  }
+
+  @offers.keys().filter(seat => not @works(seat.volunteer, seat.shift))
+}
+
 // No seat is on offer that its volunteer has taken since the earlier roster.
 pub spec fn Roster.offers_no_new_seat(self, earlier: Roster) -> Bool {
   every seat, _ in @offers {

@@ -29,4 +29,11 @@ test "every fault is listed" {
 
 test "an empty roster has no faults" { expect roster_of([]).faults(squad_of([])).is_empty() }
 
+test "stale offers are listed oldest first, and aren't faults" {
+  roster = roster_of([shift_at("mon", 0, "", "ann")], ["cy mon", "ann mon", "ann sun", "bob mon"])
+  expect roster.stale_offers().map(seat => "{seat.volunteer} {seat.shift}")
+    == ["cy mon", "ann sun", "bob mon"]
+  expect roster.faults(squad_of([])).is_empty()
+}
+
 test "a crew can't have a name twice" { expect Crew.of(["ann", "bob", "ann"]) is none }
