@@ -1,6 +1,6 @@
 # Shift swap cycle finder
 
-A library and a small command that find circles of shift trades, where one volunteer takes a second's shift, the second takes a third's, and the last takes the first's. Each person in a circle gives up exactly one shift. A trade is applied whole or not at all, and never costs anyone their rest or a shift its required mix.
+A library and a small command that find circles of shift trades, where one volunteer takes a second's shift, the second takes a third's, and the last takes the first's. Each person in a circle gives up exactly one shift. A trade is applied whole or not at all, never gives anyone a short rest that they didn't already have, and leaves every shift that it touches with its required mix.
 
 ## The command
 
@@ -64,10 +64,10 @@ The proofs cover every call that returns.
 
 Proved of a trade:
 - A crew passes for a mix exactly if each position can have a qualified person of its own.
-- Whoever had their rest before a trade has it afterward, and every shift that had its mix keeps it.
-- A trade is accepted exactly if everyone in it gives up a shift that they work and offered, for a new one that they accept, and the roster it leaves has those people rested and those shifts staffed.
+- Nobody has a short rest afterward that they didn't have before, between the same two shifts, and every shift that had its mix keeps it.
+- A trade is accepted exactly if everyone in it gives up a shift that they work and offered, for a new one that they accept, and the roster it leaves has no new short rest and has those shifts staffed. So an old short rest never stops a trade.
 - An accepted trade moves all of its people and nobody else, and removes just the offers it used and those that its people had of the shifts they take. So nobody is left offering a shift that they've just taken. A refused trade leaves the roster as it was.
-- The reason for a refusal is true, and is about one of that trade's moves or shifts.
+- The reason for a refusal is true, and is about one of that trade's moves or shifts. If it's a short rest, it's one that the trade would add.
 
 Proved of the search and the check:
 - Every trade that's found would be accepted, has no more people than were asked for, and is listed once.

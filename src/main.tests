@@ -169,8 +169,10 @@ test "a fault elsewhere doesn't stop a trade" with scenarios {
 }
 
 // The example, with these entries at the ends of its lists.
-fn example_with(offers: [Str]) -> Text {
-  example_roster.replace("\n  ]\n", offers.map(entry => ",{entry}").join("") + "]")
+fn example_with(shifts: [Text] = [], offers: [Str] = []) -> Text {
+  example_roster
+    .replace("\n  ],", shifts.map(entry => ",{entry}").join("") + "],")
+    .replace("\n  ]\n", offers.map(entry => ",{entry}").join("") + "]")
 }
 
 // Of these, only Dee is on the shift that's offered.
@@ -225,6 +227,74 @@ test "check and list warn of each stale offer, and apply doesn't" with scenarios
     expect run_command("check squad roster")
       == CommandResult { stdout: all_is_well, stderr: last_two }
     expect run_command("list squad roster") == CommandResult { stdout: circle, stderr: last_two }
+  })
+}
+
+// The times are in 2027, as in "01-04T07:00".
+fn dee_and_fay(id: Str, start: Str, end: Str) -> Text {
+  hours = "\"start\": \"2027-{start}:00-05:00\", \"end\": \"2027-{end}:00-05:00\""
+  "\{\"id\": \"{id}\", {hours}, " + `"mix": "car", "crew": ["Dee", "Fay"]}`
+}
+
+const jan_day = dee_and_fay("jan-day", "01-04T07:00", "01-04T19:00")
+const jan_night = dee_and_fay("jan-night", "01-04T19:00", "01-05T07:00")
+const tue_late = dee_and_fay("tue-late", "02-02T12:00", "02-02T20:01")
+const sat_day = dee_and_fay("sat-day", "02-06T07:00", "02-06T19:00")
+
+fn expect_tue_late_stops_the_swap() {
+  saved = read_file("roster")
+  expect run_command("list squad roster").stdout == circle
+  expect run_command(apply_swap)
+    == refused("in the roster it would leave, Dee has too little rest between tue-late and wed-day")
+  expect read_file("roster") == saved
+}
+
+test "an old short rest doesn't stop a trade, and check still reports it" with scenarios {
+  with_example(() => {
+    write_file("roster", example_with([jan_day, jan_night]))
+    expect run_command("list squad roster") == CommandResult {
+      stdout: "{drivers_swap}{circle}",
+      stderr: "swaps: warning: the roster has 2 faults; see `swaps check`\n",
+    }
+
+    expect run_command(apply_swap).exit_code == 0
+    expect run_command("check squad roster") == CommandResult {
+      exit_code: 1,
+      stdout: "Dee has too little rest between jan-day and jan-night\n"
+        + "Fay has too little rest between jan-day and jan-night\n",
+    }
+  })
+}
+
+test "a refusal names the short rest that the trade would add, and not an old one" with scenarios {
+  with_example(() => {
+    write_file("roster", example_with([jan_day, jan_night, tue_late]))
+    expect_tue_late_stops_the_swap()
+
+    write_file("roster", example_with([jan_day, jan_night, tue_late.replace("20:01", "20:00")]))
+    expect run_command("list squad roster").stdout == "{drivers_swap}{circle}"
+    expect run_command(apply_swap).exit_code == 0
+  })
+}
+
+test "a trade can end a short rest, but not exchange it for another" with scenarios {
+  with_example(() => {
+    write_file("roster", example_with([sat_day]))
+    expect run_command(apply_swap).exit_code == 0
+    expect run_command("check squad roster") == CommandResult {
+      exit_code: 1,
+      stdout: "Fay has too little rest between fri-night and sat-day\n",
+    }
+
+    write_file("roster", example_with([sat_day, tue_late]))
+    expect_tue_late_stops_the_swap()
+  })
+}
+
+test "a refused trade neither removes a stale offer nor warns of it" with scenarios {
+  with_example(() => {
+    write_file("roster", example_with([tue_late], extra_offers))
+    expect_tue_late_stops_the_swap()
   })
 }
 

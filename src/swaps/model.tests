@@ -100,9 +100,16 @@ pub fn World.after(self, circle: [Offer]) -> World? {
     next.offers.retain(other => other.person != offer.person or other.gives != taken.gives)
   }
 
-  for offer in circle {
+  for at, offer in circle {
     duty = next.duties[offer.gives]
-    if not next.is_rested(offer.person) or not next.can_fill(duty.needs, duty.crew) { return none }
+    if not next.can_fill(duty.needs, duty.crew) { return none }
+
+    takes = circle[(at + 1) % circle.size].gives
+    for id, other in next.duties {
+      if id == takes or not other.crew.has(offer.person) { continue }
+      pair = World { ..next, duties: [other, next.duties[takes]] }
+      if not pair.is_rested(offer.person) { return none }
+    }
   }
 
   next
@@ -197,6 +204,8 @@ fn compare_with_model(seed: u64, max_people: Int) -> List<List<Offer>> {
   for circle in reverse circles {
     if world.after(circle) is some(next) {
       as_trade(circle).apply(edit roster, squad)
+      had = world.faults()
+      expect next.faults().all(fault => had.has(fault))
       world = next
     } else {
       expect as_trade(circle).apply(edit roster, squad) fails _

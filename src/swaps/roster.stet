@@ -79,6 +79,15 @@ pub spec fn Roster.has_fault(self, squad: Squad, fault: Fault) -> Bool {
   }
 }
 
+// Each short rest was in the earlier roster, for the same volunteer and the same two shifts.
+pub spec fn Roster.has_no_new_short_rest(self, earlier: Roster, squad: Squad) -> Bool {
+  every fault: Fault {
+    if fault is :short_rest(_, _, _) and @has_fault(squad, fault) {
+      earlier.has_fault(squad, fault)
+    }
+  }
+}
+
 // These are two shifts, and neither starts a full rest after the other ends.
 pub spec fn Roster.are_too_close(self, squad: Squad, first: Text, second: Text) -> Bool {
   first != second
@@ -163,7 +172,7 @@ pub fn Roster.shifts_of(self, volunteer: Str) -> List<Text> {
 }
 
 // The rests that would be too short if the volunteer worked exactly these shifts.
-internal fn Roster.rest_faults(self, squad: Squad, volunteer: Str, ids: [Text]) -> List<Fault> {
+fn Roster.rest_faults(self, squad: Squad, volunteer: Str, ids: [Text]) -> List<Fault> {
   proved require every id in ids { @shifts.has(id) }
   claim every fault in result { @is_short_rest_among(squad, volunteer, ids, fault) }
   claim every a in ids {
@@ -209,7 +218,7 @@ internal fn Roster.rest_faults(self, squad: Squad, volunteer: Str, ids: [Text]) 
   faults
 }
 
-internal spec fn Roster.is_short_rest_among(
+spec fn Roster.is_short_rest_among(
   self,
   squad: Squad,
   volunteer: Str,

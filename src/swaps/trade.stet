@@ -71,21 +71,16 @@ pub spec fn Trade.is_agreed(self, roster: Roster) -> Bool {
   }
 }
 
-// The volunteer would get all their rest after leaving this seat for the destination.
+// The destination is a full rest away from each shift that this seat's volunteer keeps. A short
+// rest between two of those isn't the trade's doing.
 pub spec fn would_rest(roster: Roster, squad: Squad, seat: Seat, destination: Str) -> Bool {
-  every a, first in roster.shifts {
-    every b, second in roster.shifts {
-      if a != b
-          and would_work(roster, seat, destination, a)
-          and would_work(roster, seat, destination, b) {
-        first.hours.is_clear_of(second.hours, squad.min_rest)
-      }
-    }
+  every id, _ in roster.shifts {
+    if would_keep(roster, seat, id) { not roster.are_too_close(squad, id, destination) }
   }
 }
 
-spec fn would_work(roster: Roster, seat: Seat, destination: Str, id: Str) -> Bool {
-  id == destination or (id != seat.shift and roster.works(seat.volunteer, id))
+spec fn would_keep(roster: Roster, seat: Seat, id: Str) -> Bool {
+  id != seat.shift and roster.works(seat.volunteer, id)
 }
 
 // The shift would have its mix once everyone has moved.
@@ -130,8 +125,8 @@ pub spec fn move_deserves(
       and named.shift == destination
       and roster.works(seat.volunteer, destination)
     :would_leave(:short_rest(volunteer, first, second)) => volunteer == seat.volunteer
-      and would_work(roster, seat, destination, first)
-      and would_work(roster, seat, destination, second)
+      and would_keep(roster, seat, first)
+      and second == destination
       and roster.are_too_close(squad, first, second)
     :would_leave(:lacks_mix(_)) => false  // That depends on the whole trade.
   }
@@ -163,17 +158,14 @@ internal spec fn may_move(roster: Roster, squad: Squad, seat: Seat, destination:
 }
 
 // The shifts that the volunteer may move to from this seat. An offer can accept hundreds, so the
-// shifts that they keep are found, and compared with each other, just once.
+// shifts that they keep are found just once.
 internal fn destinations(roster: Roster, squad: Squad, seat: Seat) -> List<Text> {
   claim every id: Text {
     result.has(id) == (roster.shifts.has(id) and may_move(roster, squad, seat, id))
   }
 
   accepted = roster.offers.get(seat) else return []
-  kept = kept_shifts(roster, seat)
-  if not roster.rest_faults(squad, seat.volunteer, kept).is_empty() { return [] }
-
-  busy = kept.map(id => roster.shifts[id].hours)
+  busy = kept_shifts(roster, seat).map(id => roster.shifts[id].hours)
   accepted.keys().filter(
     id => roster.shifts.get(id) is some(shift)
       and not shift.crew.has(seat.volunteer)
@@ -183,9 +175,7 @@ internal fn destinations(roster: Roster, squad: Squad, seat: Seat) -> List<Text>
 
 // The shifts that the volunteer still works after leaving this seat.
 fn kept_shifts(roster: Roster, seat: Seat) -> List<Text> {
-  claim every id: Text {
-    result.has(id) == (id != seat.shift and roster.works(seat.volunteer, id))
-  }
+  claim every id: Text { result.has(id) == would_keep(roster, seat, id) }
 
   roster.shifts_of(seat.volunteer).filter(id => id != seat.shift)
 }
@@ -203,11 +193,11 @@ fn move_refusal(roster: Roster, squad: Squad, seat: Seat, destination: Str) -> R
     return :already_on_shift(Seat { ..seat, shift: destination })
   }
 
-  var ids = kept_shifts(roster, seat)
-  ids.push(destination)
-  prove every id: Text { ids.has(id) == would_work(roster, seat, destination, id) }
-  faults = roster.rest_faults(squad, seat.volunteer, ids)
-  :would_leave(try faults.first())
+  hours = roster.shifts[destination].hours
+  kept = kept_shifts(roster, seat)
+  too_close =
+    try kept.first_where(id => not roster.shifts[id].hours.is_clear_of(hours, squad.min_rest))
+  :would_leave(:short_rest(seat.volunteer, too_close, destination))
 }
 
 internal fn Trade.leaves_mix(self, roster: Roster, squad: Squad, id: Str) -> Bool {
@@ -266,7 +256,8 @@ pub fn Trade.apply(self, edit roster: Roster, squad: Squad) fails Refusal {
     }
   }
 
-  // Whatever the trade, nobody loses their rest and no shift loses its mix.
+  // Whatever the trade, nobody gains a short rest and no shift loses its mix.
+  claim roster.has_no_new_short_rest(old roster, squad)
   claim every volunteer: Text {
     if (old roster).is_rested(squad, volunteer) { roster.is_rested(squad, volunteer) }
   }
@@ -309,25 +300,52 @@ pub proof fn moves_only_the_traders(trade: Trade, before: Roster, after: Roster)
   }
 }
 
-// An agreed trade is allowed exactly if, in the roster that it leaves, its volunteers are rested
+// An agreed trade is allowed exactly if, in the roster that it leaves, nobody has a new short rest
 // and its shifts are staffed.
 pub proof fn judgment_is_of_the_result(trade: Trade, before: Roster, after: Roster, squad: Squad) {
   require trade.is_agreed(before), trade.leads_to(before, after)
-  claim trade.is_allowed(before, squad) == every seat in trade.seats {
-    after.is_rested(squad, seat.volunteer) and after.is_staffed(squad, seat.shift)
-  }
+  claim trade.is_allowed(before, squad)
+    == (after.has_no_new_short_rest(before, squad)
+      and every seat in trade.seats { after.is_staffed(squad, seat.shift) })
 
-  moves_only_the_traders(trade, before, after)
-  prove every at, seat in trade.seats {
-    would_rest(before, squad, seat, trade.destination(at)) == after.is_rested(squad, seat.volunteer)
-  }
-
+  new_short_rests_are_at_destinations(trade, before, after, squad)
   prove every seat in trade.seats {
     trade.would_staff(before, squad, seat.shift) == after.is_staffed(squad, seat.shift)
   }
 }
 
+// Each trader's destination is the only shift that's new to them, so a short rest is new exactly if
+// that's one of its two shifts.
+proof fn new_short_rests_are_at_destinations(
+  trade: Trade,
+  before: Roster,
+  after: Roster,
+  squad: Squad,
+) {
+  require trade.is_agreed(before), trade.leads_to(before, after)
+  claim after.has_no_new_short_rest(before, squad)
+    == every at, seat in trade.seats { would_rest(before, squad, seat, trade.destination(at)) }
+
+  moves_only_the_traders(trade, before, after)
+  prove every at, seat in trade.seats {
+    every id: Text {
+      if would_keep(before, seat, id) and before.are_too_close(squad, id, trade.destination(at)) {
+        fault = Fault.short_rest(seat.volunteer, id, trade.destination(at))
+        after.has_fault(squad, fault) and not before.has_fault(squad, fault)
+      }
+    }
+  }
+
+  prove every first: Text {
+    every second: Text {
+      after.are_too_close(squad, first, second) == before.are_too_close(squad, first, second)
+        and after.are_too_close(squad, first, second) == before.are_too_close(squad, second, first)
+    }
+  }
+}
+
 // The fault that an agreed trade is refused for is one that `check` would find once it was made.
+// If it's a short rest, `check` doesn't find it now.
 pub proof fn predicted_fault_is_real(
   trade: Trade,
   before: Roster,
@@ -337,6 +355,9 @@ pub proof fn predicted_fault_is_real(
 ) {
   require trade.is_agreed(before), trade.leads_to(before, after)
   claim if trade.deserves(before, squad, :would_leave(fault)) { after.has_fault(squad, fault) }
+  claim if trade.deserves(before, squad, :would_leave(fault)) and fault is :short_rest(_, _, _) {
+    not before.has_fault(squad, fault)
+  }
 
   moves_only_the_traders(trade, before, after)
 }

@@ -56,6 +56,29 @@ test "rest counts the shifts that are kept, and not the one given up" {
   expect judge(roster, "ann fri bob night") == :would_leave(:short_rest("ann", "day", "night"))
 }
 
+test "a short rest that's kept doesn't stop a trade, but a longer one can't replace it" {
+  roster = roster_of(
+    [
+      shift_at("day", 0, "", "ann"),
+      shift_at("night", 12, "", "ann"),
+      shift_at("late", 22, "", "bob"),
+      shift_at("wed", 48, "", "ann"),
+      shift_at("fri", 96, "", "cy"),
+    ],
+    ["ann wed fri", "cy fri wed", "ann night late", "bob late night"],
+  )
+  expect judge(roster, "ann wed cy fri") is none
+  expect judge(roster, "ann night bob late") == :would_leave(:short_rest("ann", "day", "late"))
+}
+
+test "a shift that a trade touches needs its mix, even if it lacked it before" {
+  roster = roster_of(
+    [shift_at("mon", 0, "driver medic", "ann"), shift_at("wed", 48, "medic", "bob")],
+    ["ann mon wed", "bob wed mon"],
+  )
+  expect judge(roster, "ann mon bob wed") == :would_leave(:lacks_mix("mon"))
+}
+
 test "a driver who is also a medic can't cover for both" {
   roster = roster_of(
     [shift_at("mon", 0, "driver medic", "max ann"), shift_at("wed", 48, "", "trainee dee")],
