@@ -89,4 +89,4 @@ Only tested:
 - Which squad files are refused, that bad names and unknown fields are refused, and the wording of mistakes and refusals.
 - The saved roster is the old one or the new one after a crash, a power cut or a disk failure, and two commands at once take turns.
 - That the program finishes, and doesn't panic. test/large.py runs a year of 730 shifts with 2,190 offers.
-- How long a listing takes. For that year, the best 20 trades of up to four people take under a second if each offer accepts ten shifts, and a few seconds if each accepts hundreds. test/speed.py and slow/speed.py check a time limit on small and large squads, opposing wishes and shifts that lack their mix. Some other roster may take longer.
+- How long a listing takes. For that year, the best 20 trades of up to four people take under a second if each offer accepts ten shifts, and a few seconds if each accepts hundreds. test/speed.py, test/old_rests.py and slow/speed.py check a time limit on small and large squads, opposing wishes, old short rests and shifts that lack their mix. Some other roster may take longer.

@@ -82,6 +82,18 @@ def drop_last_nurse(squad, roster):
     roster["shifts"][-1]["crew"].pop()
 
 
+def add_old_doubles(squad, roster):
+    """Each team worked two shifts in a row, some days before the year began."""
+    def start(half_days):
+        return (START + datetime.timedelta(days=-7, hours=12 * half_days)).isoformat()
+
+    crews = sorted({tuple(shift["crew"]) for shift in roster["shifts"]})
+    roster["shifts"][:0] = [
+        {"id": f"old{team}-{n}", "start": start(n), "end": start(n + 1), "mix": "ambulance", "crew": list(crew)}
+        for team, crew in enumerate(crews) for n in range(2)
+    ]
+
+
 def run(command, squad, roster, limit):
     """Returns the lines that were printed and the CPU seconds, which a busy machine hardly changes."""
     def set_limit():
