@@ -160,6 +160,19 @@ proof fn sound_means_faultless(roster: Roster, squad: Squad) {
   }
 }
 
+internal proof fn rested_stay_rested(before: Roster, after: Roster, squad: Squad) {
+  require after.has_no_new_short_rest(before, squad)
+  claim every volunteer: Text {
+    if before.is_rested(squad, volunteer) { after.is_rested(squad, volunteer) }
+  } by {
+    prove every first, _ in after.shifts {
+      every second, _ in after.shifts {
+        not after.has_fault(squad, :short_rest(volunteer, first, second))
+      }
+    }
+  }
+}
+
 pub fn Roster.shifts_of(self, volunteer: Str) -> List<Text> {
   claim every id: Text { result.has(id) == @works(volunteer, id) }
 

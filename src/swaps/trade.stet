@@ -1,6 +1,6 @@
 // A trade, and the judgment of whether a roster allows it.
 import ./mix
-import ./roster { Fault, Roster, Seat }
+import ./roster { Fault, Roster, Seat, rested_stay_rested }
 import ./squad { Squad }
 
 // Each volunteer leaves their seat and takes the next one's, and the last takes the first's.
@@ -279,6 +279,7 @@ pub fn Trade.apply(self, edit roster: Roster, squad: Squad) fails Refusal {
   prove @leads_to(old roster, roster)
   proof judgment_is_of_the_result(self, old roster, roster, squad)
   proof moves_only_the_traders(self, old roster, roster)
+  proof rested_stay_rested(old roster, roster, squad)  // This spares the prover a long search.
 }
 
 // Each trader loses the shift they offered and gains the one they accepted, and that's all.
@@ -309,9 +310,6 @@ pub proof fn judgment_is_of_the_result(trade: Trade, before: Roster, after: Rost
       and every seat in trade.seats { after.is_staffed(squad, seat.shift) })
 
   new_short_rests_are_at_destinations(trade, before, after, squad)
-  prove every seat in trade.seats {
-    trade.would_staff(before, squad, seat.shift) == after.is_staffed(squad, seat.shift)
-  }
 }
 
 // Each trader's destination is the only shift that's new to them, so a short rest is new exactly if
