@@ -230,6 +230,18 @@ test "check and list warn of each stale offer, and apply doesn't" with scenarios
   })
 }
 
+test "an offer counts again if its volunteer is put back on the shift by hand" with scenarios {
+  with_example(() => {
+    write_file(
+      "roster",
+      example_with(offers: extra_offers).replace(`["Dee", "Fay"]`, `["Gus", "Fay"]`),
+    )
+    expect run_command("check squad roster").stderr
+      == "swaps: warning: Dee offers fri-night but isn't on it\n" + stale_warnings[1..].join("")
+    expect run_command("apply squad roster Gus fri-night Dee mon-day").exit_code == 0
+  })
+}
+
 // The times are in 2027, as in "01-04T07:00".
 fn dee_and_fay(id: Str, start: Str, end: Str) -> Text {
   hours = "\"start\": \"2027-{start}:00-05:00\", \"end\": \"2027-{end}:00-05:00\""
