@@ -13,19 +13,28 @@ None.
 7. A shift that I've just traded for isn't on offer in my name until I offer it afresh.
 8. Nobody gives up two shifts in one circle.
 9. The program never reads the clock, so the same files and arguments always give the same answer.
+10. A plan happens completely, or the roster is untouched.
+11. However many of its trades I'm in, a plan gives me no new short rest, and every shift that it touches has its full mix. Rules 3, 5 and 7 hold for a plan as a whole, and nobody gives up or takes the same shift twice.
+12. The order of a plan's trades never changes the verdict or the saved roster. A plan of one trade has the same effect as `apply`.
+13. Every printed plan can be applied to the roster that it was made for, and has only trades that `list --all` shows.
+14. A printed plan is the best one, unless it says that the search was cut short. Even then it serves as many offers as going down the list and keeping each trade that still fits.
 
 ## Other rules
 - A gap of exactly the minimum rest is enough.
 - A short rest between two shifts that someone keeps doesn't stop their trade. Exchanging it for another is refused, even if the new one is longer. The refusal names the new one.
 - A shift that lacks its mix doesn't stop a trade that doesn't touch it.
-- An offer is stale if its volunteer isn't on its shift. `check` and `list` warn of it, but it isn't a fault. It stays in the file unless a trade puts them on that shift.
+- An offer is stale if its volunteer isn't on its shift. `check`, `list` and `plan` warn of it, but it isn't a fault. It stays in the file unless a trade puts them on that shift.
 - Offers don't expire, so a shift that's over can be traded for one that's still to come.
-- Two people on the same shift can be in one circle. Two swaps between the same people aren't found if they only work together.
+- Two people on the same shift can be in one circle. Two swaps between the same people aren't listed or planned if they only work together, though `apply-plan` accepts them.
 - A crew may have more people than its mix has positions. Positions aren't assigned, so a trade may rely on someone who stays changing from driver to medic.
-- Nobody can take a place on a shift that they're already on.
+- Nobody can take a place on a shift that they're already on, even if another trade in the plan takes them off it.
 - Circles in which the same people give up and take the same shifts are one trade.
 - A circle is listed starting from its oldest offer. Those that tie in size and oldest offer are ranked by the age of the next offer round the circle, and so on.
 - Names are matched exactly, and can't be blank or have control characters. Two volunteers' names can't differ only in case or in the spaces around them.
 - A file is refused if it has an unknown field, names an unknown volunteer, shift or mix, or repeats a shift, an offer or a member of a crew.
-- `apply` reformats the roster file, but keeps its order and the way its times were written.
-- If the disk fails while `apply` saves, the trade may still have been made, in full. Running it again either makes it or is refused.
+- `apply` and `apply-plan` reformat the roster file, but keep its order and the way its times were written.
+- If the disk fails while `apply` or `apply-plan` saves, the trade or plan may still have been made, in full. Running it again either makes it or is refused.
+- A plan that has the same trade twice is refused. A line that names one volunteer twice isn't a trade.
+- A `#` only starts a comment at the beginning of a plan's line. A line is indented if it begins with a space or a tab.
+- A plan without trades still needs a squad and a roster that can be read.
+- If a plan has several things wrong with it, the order of its lines may decide which one the refusal names.
