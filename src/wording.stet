@@ -20,6 +20,8 @@ pub fn refusal(reason: Refusal) -> Text {
     :not_accepted(seat, wanted) => "{seat.volunteer} hasn't accepted {wanted} for {seat.shift}"
     :already_on_shift(seat) => "{seat.volunteer} is already on {seat.shift}"
     :would_leave(found) => "in the roster it would leave, {fault(found)}"
+    :gives_up_twice(seat) => "{seat.volunteer} would give up {seat.shift} twice"
+    :takes_twice(seat) => "{seat.volunteer} would take {seat.shift} twice"
   }
 }
 

@@ -2,10 +2,11 @@
 // written from the spec's words, on plain numbers, and calls nothing of the library's.
 import random
 import time
+import ./plan { Plan }
 import ./roster { Fault, Hours, Roster, Seat, Shift }
 import ./search
 import ./squad { Squad }
-import ./trade { Trade }
+import ./trade { Refusal, Trade, is_circle }
 
 type Duty { start: Int, end: Int, needs: List<Int>, crew: List<Int> }
 pub data Offer { person: Int, gives: Int, accepts: List<Int> }
@@ -115,6 +116,62 @@ pub fn World.after(self, circle: [Offer]) -> World? {
   next
 }
 
+// Each offer in the circles, and the one whose seat it takes.
+fn moves_of(circles: [List<Offer>]) -> List<(Offer, Offer)> {
+  circles.flat_map(
+    circle => List.filled_by(circle.size, at => (circle[at], circle[(at + 1) % circle.size]))
+  )
+}
+
+// The world once everyone in the plan has moved, whether or not that's allowed.
+fn World.moved_by(self, circles: [List<Offer>]) -> World {
+  var next = copy self
+  for (offer, taken) in moves_of(circles) {
+    if @duties[taken.gives].crew.find(taken.person) is some(place) {
+      next.duties[taken.gives].crew[place] = offer.person
+    }
+
+    next.offers.retain(
+      other => other.person != offer.person or not [offer.gives, taken.gives].has(other.gives)
+    )
+  }
+
+  next
+}
+
+// Every true reason to refuse a plan of circles that were once listed.
+pub fn World.objections(self, circles: [List<Offer>]) -> List<Refusal> {
+  var reasons = List<Refusal>(), given = Set<Seat>(), gained = Set<Seat>()
+  for (offer, taken) in moves_of(circles) {
+    seat = offer.seat()
+    place = Seat { ..seat, shift: "{taken.gives}" }
+    if not @duties[offer.gives].crew.has(offer.person) { reasons.push(:not_on_shift(seat)) }
+    if not @offers.has(offer) { reasons.push(:not_offered(seat)) }
+    if not offer.accepts.has(taken.gives) { reasons.push(:not_accepted(seat, place.shift)) }
+    if @duties[taken.gives].crew.has(offer.person) { reasons.push(:already_on_shift(place)) }
+    if not given.add(seat) { reasons.push(:gives_up_twice(seat)) }
+    if not gained.add(place) { reasons.push(:takes_twice(place)) }
+  }
+
+  had = @faults()
+  for fault in @moved_by(circles).faults() {
+    match fault {
+      :lacks_mix(id) => if given.any(seat => seat.shift == id) { reasons.push(:would_leave(fault)) }
+      :short_rest(person, first, second) => if not had.has(fault) {
+        reasons.push(:would_leave(fault))
+        reasons.push(:would_leave(:short_rest(person, second, first)))
+      }
+    }
+  }
+
+  reasons
+}
+
+// The world that the plan leaves, or none if it isn't allowed.
+pub fn World.after_plan(self, circles: [List<Offer>]) -> World? {
+  if @objections(circles).is_empty() { @moved_by(circles) } else { none }
+}
+
 // Every allowed circle in rank order, without those that do the same as an earlier one.
 pub fn World.circles(self, max_people: Int) -> List<List<Offer>> {
   var paths: List<List<Offer>> = @offers.map(offer => [offer])
@@ -142,6 +199,8 @@ pub fn World.circles(self, max_people: Int) -> List<List<Offer>> {
 fn labels(numbers: [Int]) -> List<Text> { numbers.map(number => "{number}") }
 fn Offer.seat(self) -> Seat { Seat { volunteer: "{@person}", shift: "{@gives}" } }
 fn as_trade(circle: [Offer]) -> Trade { Trade { seats: circle.map(offer => offer.seat()) } }
+
+fn as_plan(circles: [List<Offer>]) -> Plan { Plan { trades: circles.map(as_trade) } }
 
 fn World.as_squad(self) -> Squad {
   pairs = List.filled_by(people, person => ("{person}", Set.of(labels(@skills[person]))))
@@ -247,4 +306,62 @@ test "the faults are the model's, each once" (seed: u64) {
   world = World(seed)
   faults = world.as_roster().faults(world.as_squad())
   expect faults.sorted_by(fault => "{fault}") == world.faults().sorted_by(fault => "{fault}")
+}
+
+// The circles that everyone in them has agreed to, whatever they do to rest and mix.
+fn World.agreed_circles(self) -> List<List<Offer>> {
+  var lax = copy self
+  for id, edit duty in lax.duties {
+    (duty.start, duty.end, duty.needs) = (50 * id, 50 * id + 1, [])
+  }
+
+  lax.circles(3)
+}
+
+// Returns whether the plan was accepted.
+fn compare_plan_with_model(world: World, circles: [List<Offer>]) -> Bool {
+  var roster = world.as_roster()
+  as_plan(circles).apply(edit roster, world.as_squad()) catch reason {
+    expect world.objections(circles).has(reason) and roster == world.as_roster()
+    return false
+  }
+
+  expected = world.after_plan(circles)?.as_roster() else panic("the model refuses this plan")
+  expect roster == expected and roster.offers.keys() == expected.offers.keys()
+  true
+}
+
+test "applying a plan agrees with the model, in any order, and after it's been spoiled" {
+  var rng = random.new(1), needed_each_other = 0
+  for seed in 0..400 {
+    world = World(u64(seed))
+    agreed = world.agreed_circles()
+    for _ in agreed {
+      circles = rng.sample(agreed, 1 + rng.below(3))
+      is_accepted = compare_plan_with_model(world, circles)
+      expect compare_plan_with_model(world, circles.reversed()) == is_accepted
+      if world.after_plan(rng.sample(agreed, 1)) is some(later) {
+        _ = compare_plan_with_model(later, circles)
+      }
+
+      if is_accepted and circles.any(circle => world.after(circle) is none) {
+        needed_each_other += 1
+      }
+    }
+  }
+
+  expect needed_each_other >= 3
+}
+
+test "a plan of one trade is judged as that trade is, for the same reason" (seed: u64) {
+  world = World(seed)
+  (roster, squad) = (world.as_roster(), world.as_squad())
+  var rng = random.new(seed)
+  for size in [2, 2, 2, 3, 3, 4] {
+    seats = rng.sample(world.offers, size).map(offer => offer.seat())
+    if is_circle(seats) {
+      trade = Trade { seats }
+      expect Plan { trades: [trade] }.refusal(roster, squad) == trade.refusal(roster, squad)
+    }
+  }
 }

@@ -1,4 +1,5 @@
 // Short ways for tests to write down a squad and a roster.
+import ./plan { Plan }
 import ./roster { Hours, Roster, Seat, Shift }
 import ./squad { Squad }
 import ./trade { Trade }
@@ -33,6 +34,8 @@ pub fn trade_of(text: Str) -> Trade {
   words = names(text)
   Trade { seats: words.chunks(2).map(pair => Seat { volunteer: pair[0], shift: pair[1] }) }
 }
+
+pub fn plan_of(trades: [Str]) -> Plan { Plan { trades: trades.map(trade_of) } }
 
 pub const example_squad: Str = embed "../../example/squad.json"
 pub const example_roster: Str = embed "../../example/roster.json"

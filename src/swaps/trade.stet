@@ -18,12 +18,24 @@ pub type Refusal =
   | not_accepted(Seat, wanted: Text)
   | already_on_shift(Seat)
   | would_leave(Fault)
+  | gives_up_twice(Seat)  // These two take a plan of several trades.
+  | takes_twice(Seat)
 
 // The shift that the volunteer in seat `at` moves to.
 pub fn Trade.destination(self, at: Int) -> Str {
   require 0 <= at < @seats.size
 
   @seats[if at + 1 == @seats.size { 0 } else { at + 1 }].shift
+}
+
+// The trade puts this volunteer on this shift.
+pub fn Trade.takes(self, place: Seat) -> Bool {
+  claim result == any at, seat in @seats {
+    seat.volunteer == place.volunteer and @destination(at) == place.shift
+  }
+
+  @seats.find_where(seat => seat.volunteer == place.volunteer) is some(at)
+    and @destination(at) == place.shift
 }
 
 // Each volunteer, the shift that they give up and the one that they take.
@@ -129,6 +141,7 @@ pub spec fn move_deserves(
       and second == destination
       and roster.are_too_close(squad, first, second)
     :would_leave(:lacks_mix(_)) => false  // That depends on the whole trade.
+    :gives_up_twice(_) | :takes_twice(_) => false
   }
 }
 
@@ -187,17 +200,22 @@ fn move_refusal(roster: Roster, squad: Squad, seat: Seat, destination: Str) -> R
   claim (result is none) == may_move(roster, squad, seat, destination)
   claim if result is some(refusal) { move_deserves(roster, squad, seat, destination, refusal) }
 
-  accepted = roster.offers.get(seat) else return :not_offered(seat)
-  if not accepted.has(destination) { return :not_accepted(seat, destination) }
-  if roster.works(seat.volunteer, destination) {
-    return :already_on_shift(Seat { ..seat, shift: destination })
-  }
+  if disagreement(roster, seat, destination) is some(refusal) { return refusal }
 
   hours = roster.shifts[destination].hours
   kept = kept_shifts(roster, seat)
   too_close =
     try kept.first_where(id => not roster.shifts[id].hours.is_clear_of(hours, squad.min_rest))
   :would_leave(:short_rest(seat.volunteer, too_close, destination))
+}
+
+// Says why the volunteer's offer doesn't cover this move, or that the destination isn't new to
+// them.
+internal fn disagreement(roster: Roster, seat: Seat, destination: Str) -> Refusal? {
+  accepted = roster.offers.get(seat) else return :not_offered(seat)
+  if not accepted.has(destination) { return :not_accepted(seat, destination) }
+  if not roster.works(seat.volunteer, destination) { return none }
+  :already_on_shift(Seat { ..seat, shift: destination })
 }
 
 internal fn Trade.leaves_mix(self, roster: Roster, squad: Squad, id: Str) -> Bool {
