@@ -3,12 +3,13 @@ import cli
 import io
 import system
 import ./swaps/documents { Rules }
-import ./swaps/roster { Roster, Seat }
+import ./swaps/plan { Plan }
+import ./swaps/roster { Roster }
 import ./swaps/search
-import ./swaps/trade { Refusal, Trade, is_circle }
+import ./swaps/trade { Refusal }
 import ./wording
 
-claim never uses files except [files.read, save_trade]
+claim never uses files except [files.read, save_plan]
 
 // Finds and applies circles of shift trades.
 type Command =
@@ -16,6 +17,8 @@ type Command =
   | list(squad: cli.File, roster: cli.File, ListOptions)  // list the possible trades, best first
   // make a trade, named as list prints it
   | apply(squad: cli.File, roster: cli.File, trade: List<Text>)
+  // make all the trades in a file, or none
+  | apply_plan(squad: cli.File, roster: cli.File, plan: cli.File)
 
 data ListOptions {
   max_people: search.CircleSize = search.default_max_people,  // the longest circle to search for
@@ -82,51 +85,59 @@ fn list_trades(rules: Rules, roster_file: cli.File, options: ListOptions) -> u8 
   0
 }
 
-fn apply_trade(rules: Rules, roster_file: cli.File, trade: Trade) -> u8 {
-  claim before Console.print(_) { save_trade returned _ }
+fn apply_plan_file(rules: Rules, roster_file: cli.File, plan_file: cli.File) -> u8 {
+  source = read(plan_file)
+  plan = wording.read_plan(source) catch e {
+    fail mistake_in(plan_file, "line {e.line_number}: {wording.trade_usage}")
+  }
 
-  save_trade(rules, roster_file, trade) catch e {
+  if not plan.trades.is_empty() { return apply_plan(rules, roster_file, plan, "plan") }
+
+  _ = load_roster(roster_file, rules)
+  Console.print("Nothing to apply.")
+  0
+}
+
+// `noun` is what a refusal calls the plan.
+fn apply_plan(rules: Rules, roster_file: cli.File, plan: Plan, noun: Str) -> u8 {
+  claim before Console.print(_) { save_plan returned _ }
+
+  save_plan(rules, roster_file, plan) catch e {
     match e {
-      Refusal(reason) => return report(1, "trade refused: {wording.refusal(reason)}")
+      Refusal(reason) => return report(1, "{noun} refused: {wording.refusal(reason)}")
       documents.Invalid(mistake) => fail mistake_in(roster_file, mistake.reason)
       io.Error(error) => fail Unusable { message: "{error.unquoted()}" }
     }
   }
 
-  Console.print("Applied:\n{wording.moves(trade)}")
+  Console.print("Applied:\n{plan.trades.map(wording.moves).join("\n")}")
   0
 }
 
-// The trade is checked inside the update, so that another run can't spoil it before it's saved.
-fn save_trade(rules: Rules, roster_file: cli.File, trade: Trade) {
+// The plan is checked inside the update, so that another run can't spoil it before it's saved.
+fn save_plan(rules: Rules, roster_file: cli.File, plan: Plan) {
   claim never uses files except [io.update]
   claim io.update.calls.size <= 1
   claim if succeeds { io.update returned _ }
 
   path = roster_file.path()
   io.update(path, contents => {
-    // What's saved is what the library makes of this trade and the file's contents.
+    // What's saved is what the library makes of this plan and the file's contents.
     claim if succeeds {
       contents is some(found)
         and found.utf8() is some(text)
-        and result == documents.apply_trade(text, rules, trade).bytes
+        and result == documents.apply_plan(text, rules, plan).bytes
     }
 
     bytes = contents else fail io.error(path, :missing)
     source = bytes.utf8() else fail io.error(path, :not_utf8)
-    documents.apply_trade(source, rules, trade).into_bytes()
+    documents.apply_plan(source, rules, plan).into_bytes()
   })
 }
 
-fn parse_trade(words: [Text]) -> Trade fails Unusable {
-  usage = Unusable {
-    message: "a trade is two or more different volunteers, each followed by the shift they give up",
-  }
-
-  if words.size % 2 != 0 { fail usage }
-  seats = words.chunks(2).map(pair => Seat { volunteer: pair[0], shift: pair[1] })
-  if not is_circle(seats) { fail usage }
-  Trade { seats }
+fn apply_trade(rules: Rules, roster_file: cli.File, words: [Text]) -> u8 {
+  trade = wording.read_trade(words) else fail Unusable { message: wording.trade_usage }
+  apply_plan(rules, roster_file, Plan { trades: [trade] }, "trade")
 }
 
 fn warn_of_faults(roster: Roster, rules: Rules) {
@@ -145,12 +156,14 @@ fn warn_of_stale_offers(roster: Roster) {
 }
 
 fn run(command: Command) -> u8 fails Unusable {
-  claim if command is not :apply(_, _, _) { save_trade never called }
+  claim if command is not (:apply(_, _, _) | :apply_plan(_, _, _)) { save_plan never called }
+  claim save_plan.calls.size <= 1
 
   match command {
     :check(squad, roster) => check_roster(load_rules(squad), roster)
     :list(squad, roster, options) => list_trades(load_rules(squad), roster, options)
-    :apply(squad, roster, words) => apply_trade(load_rules(squad), roster, parse_trade(words))
+    :apply(squad, roster, words) => apply_trade(load_rules(squad), roster, words)
+    :apply_plan(squad, roster, plan) => apply_plan_file(load_rules(squad), roster, plan)
   }
 }
 

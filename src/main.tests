@@ -3,8 +3,9 @@ import json
 import server/scenarios {
   CommandResult, check_all_or_nothing, check_concurrent, read_file, run_command, write_file,
 }
+import time
 import ./swaps/model { Offer, World }
-import ./swaps/samples { example_roster, example_squad }
+import ./swaps/samples { example_roster, example_squad, names }
 
 fn with_example(scene: fn()) {
   scenarios.run(
@@ -310,6 +311,178 @@ test "a refused trade neither removes a stale offer nor warns of it" with scenar
   })
 }
 
+// d5 is 07:00 to 19:00 UTC on 5 March 2027, and n5 is the twelve hours after it.
+fn march_shift(text: Str) -> Text {
+  words = names(text)
+  day = words[0][1..].to_int() else panic("a shift is named for its day")
+  start = (time.parse("2027-02-28T07:00:00Z") else panic("it's a time"))
+    + 24h * day
+    + if words[0].starts_with("n") { 12h } else { 0h }
+  hours = "\"start\": \"{time.format(start)}\", \"end\": \"{time.format(start + 12h)}\""
+  "\{\"id\": \"{words[0]}\", {hours}, \"mix\": \"car\", \"crew\": {json.encode(words[1..])}}"
+}
+
+fn march_offer(text: Str) -> Text {
+  [name, given, "for", wanted] = text.words().list() else panic("it's an offer")
+  "\{\"volunteer\": \"{name}\", \"shift\": \"{given}\", \"accepts\": [\"{wanted}\"]}"
+}
+
+// The shifts are written as in "d1 Dee Ann, n1 Gus Bob", and the offers as in "Ann d1 for n1".
+fn march(shifts: Str, offers: Str) -> Text {
+  shift_list = shifts.split(',').map(march_shift).join(",")
+  "\{\"shifts\": [{shift_list}], \"offers\": [{offers.split(',').map(march_offer).join(",")}]}"
+}
+
+fn saved_crews() -> List<Text> {
+  source = read_file("roster") else panic("there's a roster file")
+  roster = documents.read_roster(source, documents.read_rules(example_squad))
+  roster.shifts.map((id, shift) => "{id} {shift.crew.join(" ")}")
+}
+
+// Unless the plan is applied, this also checks that the roster is as it was.
+fn apply_lines(plan: Str) -> CommandResult {
+  before = read_file("roster")
+  write_file("plan", plan)
+  applied = run_command("apply-plan squad roster plan")
+  if not applied.stdout.starts_with("Applied:") { expect read_file("roster") == before }
+  applied
+}
+
+fn plan_refused(reason: Str) -> CommandResult {
+  CommandResult { exit_code: 1, stderr: "swaps: plan refused: {reason}\n" }
+}
+
+fn applied(listing: Str) -> CommandResult {
+  moves = listing.lines().filter(line => line.starts_with(" "))
+  CommandResult { stdout: "Applied:\n{moves.join("\n")}\n" }
+}
+
+const example_plan = "{drivers_swap}{circle}# Fay keeps mon-day\n# Offers served: 5 of 6\n"
+
+test "a plan's trades are all applied, and only once" with scenarios {
+  with_example(() => {
+    plan = each(example_plan, "{circle}\n\t a note\n{drivers_swap}")
+    expect apply_lines(plan) == applied(plan)
+    expect saved_crews()
+      == ["mon-day Dee Cy Fay", "wed-day Dee Ann Eli", "fri-day Eli Bob", "fri-night Gus Fay"]
+    expect saved_offers() == ["Fay mon-day"]
+    expect apply_lines(example_plan) == plan_refused("Dee isn't on fri-night")
+  })
+}
+
+test "a plan can be saved with a byte-order mark and CR LF" with scenarios {
+  with_example(() => {
+    expect apply_lines("\u{feff}" + example_plan.replace("\n", "\r\n")) == applied(example_plan)
+  })
+}
+
+test "a plan without trades writes nothing, but needs a roster" with scenarios {
+  with_example(() => {
+    expect apply_lines(each("", "\n  Ann mon-day Bob wed-day\n# Offers served: 0 of 1\n"))
+      == CommandResult { stdout: "Nothing to apply.\n" }
+    expect run_command("apply-plan squad x plan") == unusable("x: no such file or folder")
+  })
+}
+
+test "a plan that can't be read, or has a line that isn't a trade, exits with 2" with scenarios {
+  with_example(() => {
+    expect run_command("apply-plan squad roster x") == unusable("x: no such file or folder")
+    for line in ["Ann mon-day Bob", "Ann mon-day", "Ann d1 Ann d3", "Ann mon-day Bob 'wed", "--"] {
+      expect apply_lines("Dee fri-night Gus wed-day\n\n{line}") == unusable(
+        "plan: line 3: a trade is two or more different volunteers, each followed by the shift "
+          + "they give up"
+      )
+    }
+  })
+}
+
+const bob_accepts_monday = example_roster.replace(
+  `"wed-day", "accepts": ["fri-day"]`,
+  `"wed-day", "accepts": ["fri-day", "mon-day"]`,
+)
+
+test "nobody gives up a shift twice" with scenarios {
+  with_example(() => {
+    write_file("roster", bob_accepts_monday)
+    expect apply_lines("Ann mon-day Bob wed-day\n{circle}")
+      == plan_refused("Ann would give up mon-day twice")
+  })
+}
+
+fn one_shift_twice() -> Text {
+  march(
+    "d1 Dee Ann, d3 Gus Ann, d5 Dee Bob Cy",
+    "Bob d5 for d3, Ann d1 for d5, Ann d3 for d5, Cy d5 for d1",
+  )
+}
+
+test "nobody takes a shift twice" with scenarios {
+  with_example(() => {
+    write_file("roster", one_shift_twice())
+    expect apply_lines("Bob d5 Ann d3\nAnn d1 Cy d5") == plan_refused("Ann would take d5 twice")
+  })
+}
+
+fn day_and_night() -> Text {
+  march(
+    "d1 Dee Ann, d3 Gus Ann, d5 Dee Bob, n5 Gus Cy",
+    "Ann d3 for n5, Ann d1 for d5, Bob d5 for d1, Cy n5 for d3",
+  )
+}
+
+test "two trades that are fine alone are refused if together they cost a rest" with scenarios {
+  with_example(() => {
+    write_file("roster", day_and_night())
+    expect apply_lines("Ann d3 Cy n5\nAnn d1 Bob d5")
+      == plan_refused("in the roster it would leave, Ann has too little rest between d5 and n5")
+  })
+}
+
+fn whole_new_crew() -> Text {
+  march(
+    "d1 Dee Gus Ann, d3 Eli Bob, d5 Eli Cy, d7 Dee Eli",
+    "Dee d1 for d3, Bob d3 for d1, Gus d1 for d5, Cy d5 for d1, Ann d1 for d7, Eli d7 for d1",
+  )
+}
+
+test "a third trade can restore the mix that two others take away" with scenarios {
+  with_example(() => {
+    write_file("roster", whole_new_crew())
+    expect apply_lines("Dee d1 Bob d3\nGus d1 Cy d5")
+      == plan_refused("in the roster it would leave, d1 lacks its required mix")
+    expect apply_lines("Dee d1 Bob d3\nGus d1 Cy d5\nAnn d1 Eli d7").exit_code == 0
+    expect saved_crews()[0] == "d1 Bob Cy Eli"
+  })
+}
+
+fn night_after_a_day_given_up() -> Text {
+  march(
+    "d1 Dee Ann, d3 Dee Ann, n3 Gus Bob, d7 Gus Cy",
+    "Ann d1 for n3, Bob n3 for d1, Ann d3 for d7, Cy d7 for d3",
+  )
+}
+
+test "trades that only work together are accepted, in either order" with scenarios {
+  with_example(() => {
+    write_file("roster", night_after_a_day_given_up())
+    expect apply_lines("Ann d1 Bob n3")
+      == plan_refused("in the roster it would leave, Ann has too little rest between d3 and n3")
+    expect apply_lines(each("Ann d1 Bob n3\nAnn d3 Cy d7", "Ann d3 Cy d7\nAnn d1 Bob n3")).exit_code
+      == 0
+    expect saved_crews() == ["d1 Dee Bob", "d3 Dee Cy", "n3 Gus Ann", "d7 Gus Ann"]
+  })
+}
+
+test "a plan can't pass a shift on, and removes the forgotten offer of it" with scenarios {
+  with_example(() => {
+    write_file("roster", example_with(offers: extra_offers[..2]))
+    expect apply_lines("{drivers_swap}Gus fri-night Dee mon-day")
+      == plan_refused("Gus isn't on fri-night")
+    expect apply_lines(example_plan) == applied(example_plan)
+    expect saved_offers() == ["Fay mon-day", "Dee mon-day"]
+  })
+}
+
 fn words_for(offers: [Offer]) -> Text {
   offers.map(offer => "{offer.person} {offer.gives}").join(" ")
 }
@@ -402,12 +575,20 @@ test "whatever fails, the roster is the old one or the new one" with scenarios {
   with_example(() => check_all_or_nothing("apply squad roster Ann mon-day Bob wed-day Cy fri-day"))
 }
 
+test "whatever fails, a plan happens completely or not at all" with scenarios {
+  with_example(() => {
+    write_file("plan", example_plan)
+    check_all_or_nothing("apply-plan squad roster plan")
+  })
+}
+
 // With no minimum rest, Cy and Fay can swap, which competes with the circle for Cy's seat.
 table Concurrent | arguments: Str {
   circle         | "apply squad roster Ann mon-day Bob wed-day Cy fri-day"
   rival          | "apply squad roster Cy fri-day Fay mon-day"
   unrelated      | "apply squad roster Dee fri-night Gus wed-day"
   list           | "list squad roster"
+  whole_plan     | "apply-plan squad roster plan"
 }
 
 test "two commands at once act as if one ran after the other" (
@@ -416,6 +597,7 @@ test "two commands at once act as if one ran after the other" (
 ) with scenarios {
   with_example(() => {
     write_file("squad", example_squad.replace("11h", "0h"))
+    write_file("plan", example_plan)
     check_concurrent(first.arguments, second.arguments)
   })
 }

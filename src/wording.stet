@@ -1,7 +1,9 @@
-// Puts trades, faults, stale offers and refusals into words for the coordinator.
+// Puts trades, faults, stale offers and refusals into words for the coordinator, and reads
+// trades back.
 import shlex
+import ./swaps/plan { Plan }
 import ./swaps/roster { Fault, Seat }
-import ./swaps/trade { Refusal, Trade }
+import ./swaps/trade { Refusal, Trade, is_circle }
 
 pub fn fault(found: Fault) -> Text {
   match found {
@@ -43,4 +45,32 @@ pub fn arguments(trade: Trade) -> Text {
   looks_like_option =
     trade.seats.any(seat => seat.volunteer.starts_with("-") or seat.shift.starts_with("-"))
   if looks_like_option { "-- {words}" } else { words }
+}
+
+pub const trade_usage =
+  "a trade is two or more different volunteers, each followed by the shift they give up"
+
+pub fn read_trade(words: [Text]) -> Trade? {
+  if words.size % 2 != 0 { return none }
+  seats = words.chunks(2).map(pair => Seat { volunteer: pair[0], shift: pair[1] })
+  if is_circle(seats) { Trade { seats } } else { none }
+}
+
+// Reads what `arguments` wrote.
+fn read_arguments(line: Str) -> Trade? {
+  words = try shlex.split(line)
+  read_trade(if words.first() == "--" { words[1..] } else { words[..] })
+}
+
+pub data NotATrade { line_number: Int }
+
+// A name that begins with a space or a # is quoted, so its trade is never skipped.
+pub fn read_plan(source: Str) -> Plan fails NotATrade {
+  var trades = List<Trade>()
+  for index, line in source.lines() {
+    if line.is_blank() or line[0] is ' ' | '\t' | '#' { continue }
+    trades.push(read_arguments(line) else fail NotATrade { line_number: index + 1 })
+  }
+
+  Plan { trades }
 }

@@ -1,9 +1,10 @@
 // Reads and writes the coordinator's two JSON documents, which README.md describes.
 //
-// The shifts and the offers share a document, so that saving one file makes a whole trade.
+// The shifts and the offers share a document, so that saving one file makes a whole trade or plan.
 import json { Json }
 import time
 import unicode
+import ./plan { Plan, one_trade_is_that_trade }
 import ./roster { Crew, Hours, Roster, Seat, Shift }
 import ./squad { Squad }
 import ./trade { Refusal, Trade }
@@ -104,12 +105,42 @@ pub fn apply_trade(source: Str, rules: Rules, trade: Trade) -> Text fails Invali
 
   // Nothing else changes, not even the order of a list or the way that a time was written.
   claim if succeeds and decode<RosterDocument>(result) returns saved {
-    decode<RosterDocument>(source).becomes(saved, trade)
+    decode<RosterDocument>(source).becomes(saved, Plan { trades: [trade] })
+  }
+
+  plan = Plan { trades: [trade] }
+  prove every before: Roster {
+    every after: Roster { plan.acts_as(trade, before, after, rules.squad) }
+  } by {
+    one_trade_is_that_trade(plan, trade, before, after, rules.squad)
+  }
+
+  apply_plan(source, rules, plan)
+}
+
+// Returns the roster document as it is after the plan.
+pub fn apply_plan(source: Str, rules: Rules, plan: Plan) -> Text fails Invalid | Refusal {
+  claim succeeds
+    == (read_roster(source, rules) returns before and plan.is_allowed(before, rules.squad))
+  claim if fails Refusal(refusal) {
+    plan.deserves(read_roster(source, rules), rules.squad, refusal)
+  }
+
+  // The text can be read again, and what's read is the traded roster.
+  claim if succeeds { (read_roster(result, rules) never fails _) }
+  claim if succeeds and read_roster(result, rules) returns after {
+    plan.leads_to(read_roster(source, rules), after)
+      and plan.keeps_other_offers(read_roster(source, rules), after)
+  }
+
+  // Nothing else changes, not even the order of a list or the way that a time was written.
+  claim if succeeds and decode<RosterDocument>(result) returns saved {
+    decode<RosterDocument>(source).becomes(saved, plan)
   }
 
   var roster = read_roster(source, rules)
   spec before = roster
-  trade.apply(edit roster, rules.squad)
+  plan.apply(edit roster, rules.squad)
 
   var document = decode<RosterDocument>(source)
   spec was = document
@@ -119,16 +150,16 @@ pub fn apply_trade(source: Str, rules: Rules, trade: Trade) -> Text fails Invali
   proof filter_same(
     was.offers,
     entry => roster.offers.has(entry.seat()),
-    entry => not trade.ends_offer(entry.seat()),
+    entry => not plan.ends_offer(entry.seat()),
   )
-  prove was.becomes(document, trade)
-  proof stays_valid(was, document, trade, before, roster, rules)
+  prove was.becomes(document, plan)
+  proof stays_valid(was, document, plan, before, roster, rules)
   prove every after: Roster {
     if document.describes(after, rules) {
-      trade.leads_to(before, after) and trade.keeps_other_offers(before, after)
+      plan.leads_to(before, after) and plan.keeps_other_offers(before, after)
     }
   } by {
-    describes_the_traded_roster(was, document, trade, before, after, rules)
+    describes_the_traded_roster(was, document, plan, before, after, rules)
   }
 
   document.text()

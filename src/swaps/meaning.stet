@@ -67,12 +67,12 @@ spec fn ShiftEntry.describes(self, shift: Shift, rules: Rules) -> Bool {
     and @crew == shift.crew
 }
 
-// `after` is this document with everyone in the trade moved, and without the offers that it ends.
-spec fn RosterDocument.becomes(self, after: RosterDocument, trade: Trade) -> Bool {
-  after.offers == @offers.filter(entry => not trade.ends_offer(entry.seat()))
+// `after` is this document with everyone in the plan moved, and without the offers that it ends.
+spec fn RosterDocument.becomes(self, after: RosterDocument, plan: Plan) -> Bool {
+  after.offers == @offers.filter(entry => not plan.ends_offer(entry.seat()))
     and after.shifts.size == @shifts.size
     and every at, was in @shifts {
       after.shifts[at] == ShiftEntry { ..was, crew: after.shifts[at].crew }
-        and after.shifts[at].crew == was.crew.map(member => trade.successor(member, was.id))
+        and after.shifts[at].crew == was.crew.map(member => plan.successor(member, was.id))
     }
 }

@@ -169,7 +169,16 @@ pub proof fn order_doesnt_matter(
   )
 }
 
-// A plan of one trade has that trade's verdict and effect.
+// The plan has the trade's verdict and effect.
+pub spec fn Plan.acts_as(self, trade: Trade, before: Roster, after: Roster, squad: Squad) -> Bool {
+  @is_allowed(before, squad) == trade.is_allowed(before, squad)
+    and (every refusal: Refusal {
+      if @deserves(before, squad, refusal) { trade.deserves(before, squad, refusal) }
+    })
+    and @leads_to(before, after) == trade.leads_to(before, after)
+    and @keeps_other_offers(before, after) == trade.keeps_other_offers(before, after)
+}
+
 pub proof fn one_trade_is_that_trade(
   plan: Plan,
   trade: Trade,
@@ -178,13 +187,7 @@ pub proof fn one_trade_is_that_trade(
   squad: Squad,
 ) {
   require plan.trades == [trade]
-  claim plan.is_allowed(before, squad) == trade.is_allowed(before, squad)
-  claim every refusal: Refusal {
-    if plan.deserves(before, squad, refusal) { trade.deserves(before, squad, refusal) }
-  }
-
-  claim plan.leads_to(before, after) == trade.leads_to(before, after)
-  claim plan.keeps_other_offers(before, after) == trade.keeps_other_offers(before, after)
+  claim plan.acts_as(trade, before, after, squad)
 
   prove every id: Text {
     every member: Text { plan.successor(member, id) == trade.successor(member, id) }
