@@ -12,9 +12,9 @@ part proofs/links, proofs/pruning, proofs/routes, proofs/ranking
 // Who could take whose seat. An offer is numbered by its place in `seats`, oldest first.
 internal type Circles {
   pub readonly max_people: Int,
-  seats: List<Seat>,
-  links: List<List<Link>>,
-  takers: List<List<Int>>,
+  pub readonly seats: List<Seat>,
+  pub readonly links: List<List<Link>>,
+  pub readonly takers: List<List<Int>>,
 }
   claim @seats.all_distinct(seat => seat)
   claim @links.size == @seats.size and @takers.size == @seats.size
@@ -25,7 +25,7 @@ internal type Circles {
 
 // A move to the seat of offer `to`. One that would leave that shift without its mix is kept, with
 // `needs_partner` set, if a second change to the same crew might restore the mix.
-type Link { to: Int, needs_partner: Bool }
+internal data Link { to: Int, needs_partner: Bool }
 
 internal fn Circles.new(roster: Roster, squad: Squad, max_people: Int) -> Circles {
   claim result.describes(roster, squad) and result.max_people == max_people
@@ -263,7 +263,7 @@ fn Circles.close(self, path: [Link]) -> Trade? {
 }
 
 // How many of the path's shifts lack their mix unless the circle comes back to them.
-fn Circles.missing_partners(self, path: [Link]) -> Int {
+internal fn Circles.missing_partners(self, path: [Link]) -> Int {
   claim result == @lacking(path)
 
   path.count(

@@ -196,18 +196,28 @@ pub fn World.circles(self, max_people: Int) -> List<List<Offer>> {
   circles
 }
 
+// Goes down the list, and keeps each trade that still fits.
+pub fn World.first_come_plan(self, max_people: Int) -> List<List<Offer>> {
+  var kept = List<List<Offer>>()
+  for circle in @circles(max_people) {
+    if @after_plan(kept + [circle]) is not none { kept.push(circle) }
+  }
+
+  kept
+}
+
 fn labels(numbers: [Int]) -> List<Text> { numbers.map(number => "{number}") }
 fn Offer.seat(self) -> Seat { Seat { volunteer: "{@person}", shift: "{@gives}" } }
-fn as_trade(circle: [Offer]) -> Trade { Trade { seats: circle.map(offer => offer.seat()) } }
+pub fn as_trade(circle: [Offer]) -> Trade { Trade { seats: circle.map(offer => offer.seat()) } }
 
-fn as_plan(circles: [List<Offer>]) -> Plan { Plan { trades: circles.map(as_trade) } }
+pub fn as_plan(circles: [List<Offer>]) -> Plan { Plan { trades: circles.map(as_trade) } }
 
-fn World.as_squad(self) -> Squad {
+pub fn World.as_squad(self) -> Squad {
   pairs = List.filled_by(people, person => ("{person}", Set.of(labels(@skills[person]))))
   Squad { qualifications: Map.of_pairs(pairs), min_rest: 1h * @rest }
 }
 
-fn World.as_roster(self) -> Roster {
+pub fn World.as_roster(self) -> Roster {
   var shifts = Map<Text, Shift>()
   for id, duty in @duties {
     hours = Hours { start: Moment.epoch() + 1h * duty.start, end: Moment.epoch() + 1h * duty.end }

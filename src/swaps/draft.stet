@@ -1,0 +1,159 @@
+// A plan in the making, in a form that's quick to change and to test.
+//
+// An offer is its number in `Circles.seats`, and a circle is a list of offers. A draft only holds
+// trades that are allowed by themselves. Each of those already keeps its people clear of their
+// other shifts, so just two things are left to test: the shifts that one person takes, and the mix.
+import ./mix
+import ./roster { Hours, Roster, Seat }
+import ./squad { Squad }
+
+// For each offer that's served, the offer whose seat it takes.
+internal type Moves = List<Int?>
+
+// What a draft needs to know of an offer. Equal values have equal numbers.
+internal data Offer { volunteer: Int, qualifications: Int, shift: Int, hours: Hours }
+
+internal type Draft {
+  roster: read Roster,
+  squad: read Squad,
+  seats: [Seat],
+  pub readonly offers: List<Offer>,
+  pub readonly offers_by_shift: List<List<Int>>,
+  pub readonly moves: Moves,
+  pub readonly served: Int = 0,
+  pub work: Int = 0,               // counts the steps of whatever search is using the draft
+  takers: List<Int?>,              // for each offer that's served, the offer that takes its seat
+  taken_hours: List<List<Hours>>,  // by volunteer
+  known_mixes: Map<List<Int>, Bool> = Map(),
+}
+
+internal fn Draft.new(seats: [Seat], roster: Roster, squad: Squad) -> Draft {
+  var volunteers = Map<Text, Int>(), kinds = Map<List<Text>, Int>(), shifts = Map<Text, Int>()
+  offers = seats.map(seat => {
+    held = squad.qualifications.get(seat.volunteer).map(set => set.keys().sorted()) else []
+    Offer {
+      volunteer: number_of(seat.volunteer, edit volunteers),
+      qualifications: number_of(held, edit kinds),
+      shift: number_of(seat.shift, edit shifts),
+      hours: roster.shifts[seat.shift].hours,
+    }
+  })
+
+  var offers_by_shift = List.filled(shifts.size, List<Int>())
+  for number, offer in offers { offers_by_shift[offer.shift].push(number) }
+
+  moves: Moves = List.filled(seats.size, none)
+  taken_hours = List.filled(volunteers.size, List<Hours>())
+  Draft { roster, squad, seats, offers, offers_by_shift, moves, takers: moves, taken_hours }
+}
+
+fn number_of<T: Key + Owned + Copy>(value: T, edit numbers: Map<T, Int>) -> Int {
+  next = numbers.size
+  numbers.get_or_insert(value, next)
+}
+
+internal fn Draft.serves(self, offer: Int) -> Bool { @moves[offer] is not none }
+
+// The offer whose seat is taken by the one at this place in the circle.
+internal fn next_in(circle: [Int], at: Int) -> Int {
+  circle[if at + 1 == circle.size { 0 } else { at + 1 }]
+}
+
+// The offer isn't used yet, and the other one's shift is a full rest away from each shift that its
+// volunteer takes so far. No shift is that far from itself, so none is taken twice.
+internal fn Draft.can_move(edit self, offer: Int, to: Int) -> Bool {
+  @work += 1
+  if @serves(offer) { return false }
+
+  taken = @taken_hours[@offers[offer].volunteer][..]
+  @work += taken.size
+  taken.all(hours => hours.is_clear_of(@offers[to].hours, @squad.min_rest))
+}
+
+// Unlike a missing mix, a clash can't be mended by adding more trades.
+internal fn Draft.clashes_with(edit self, circle: [Int]) -> Bool {
+  for at, offer in circle {
+    if not @can_move(offer, next_in(circle, at)) { return true }
+  }
+
+  false
+}
+
+// Adds a circle that doesn't clash, whatever it does to the mix.
+internal fn Draft.add(edit self, circle: [Int]) {
+  for at, offer in circle {
+    to = next_in(circle, at)
+    (@moves[offer], @takers[to]) = (to, offer)
+    @taken_hours[@offers[offer].volunteer].push(@offers[to].hours)
+  }
+
+  @served += circle.size
+  @work += circle.size
+}
+
+internal fn Draft.remove(edit self, circle: [Int]) {
+  for at, offer in circle {
+    to = next_in(circle, at)
+    (@moves[offer], @takers[to]) = (none, none)
+    edit taken = @taken_hours[@offers[offer].volunteer]
+    _ = taken.swap_remove(taken.find(@offers[to].hours) else panic("the circle was added"))
+  }
+
+  @served -= circle.size
+  @work += circle.size
+}
+
+// Adding the circle would make no clash, and leave its shifts with their mix.
+internal fn Draft.fits(edit self, circle: [Int]) -> Bool {
+  if @clashes_with(circle) { return false }
+
+  @add(circle)
+  is_staffed = @keeps_mixes(circle)
+  @remove(circle)
+  is_staffed
+}
+
+internal fn Draft.keeps_mixes(edit self, offers: [Int]) -> Bool {
+  offers.all(offer => @keeps_mix(@offers[offer].shift))
+}
+
+// The draft leaves this shift alone, or with its mix.
+internal fn Draft.keeps_mix(edit self, shift: Int) -> Bool {
+  offers = @offers_by_shift[shift][..]
+  @work += offers.size
+
+  // A crew that changes just once does so in a trade that's allowed by itself.
+  if offers.count(offer => @serves(offer)) < 2 { return true }
+
+  // Only the crew's qualifications matter, so the same few questions keep coming up.
+  var question = offers.map(offer => @offers[@takers[offer] else offer].qualifications)
+  question.push(shift)
+  @work += 4 * question.size
+  if @known_mixes.get(question) is some(answer) { return answer }
+
+  was = @roster.shifts[@seats[offers[0]].shift]
+  crew = was.crew.map(member => {
+    offer = offers.first_where(offer => @seats[offer].volunteer == member) else return member
+    @seats[@takers[offer] else offer].volunteer
+  })
+
+  answer = mix.has_mix(@squad, crew, was.needs)
+  @work += 20 * crew.size * (was.needs.size + 1)
+  @known_mixes[question] = answer
+  answer
+}
+
+// The circle that serves this offer, starting from it.
+internal fn circle_of(moves: Moves, first: Int) -> List<Int> {
+  var circle: List<Int> = [first]
+  while moves[circle[circle.size - 1]] is some(to) and to != first { circle.push(to) }
+  circle
+}
+
+// The circles that make these moves, in the form and order of `list`.
+internal fn circles_of(moves: Moves) -> List<List<Int>> {
+  List
+    .filled_by(moves.size, offer => circle_of(moves, offer))
+    .filter(circle => circle.size > 1 and circle.min() == circle[0])
+    .sorted_by(circle => circle.size)
+}

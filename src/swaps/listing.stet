@@ -1,0 +1,154 @@
+// Goes through the trades that `find_trades` lists, in the same order, as circles of numbers.
+//
+// A busy month has millions of them. `find_trades` builds and judges each one in full, and can't
+// pass over those that clash with a draft, so it would take minutes.
+import ./circles { Circles, Link }
+import ./draft { Draft }
+
+internal type Listing {
+  circles: read Circles,
+  blank: Draft,  // stays empty, to judge a circle by itself
+  max_size: Int,
+}
+
+internal fn Listing.new(circles: Circles, take blank: Draft) -> Listing {
+  volunteers = Set.of(blank.offers.map(offer => offer.volunteer))
+  Listing { circles, blank, max_size: min(circles.max_people, volunteers.size) }
+}
+
+// Goes down the whole list, and adds each trade that still fits.
+internal fn Listing.add_what_fits(edit self, edit draft: Draft) {
+  for size in 2..@max_size + 1 {
+    for first in 0..draft.offers.size {
+      if draft.serves(first) { continue }
+      found = @find(
+        first,
+        size,
+        edit draft,
+        Int.max_value(),
+        (edit current, circle) => current.fits(circle),
+      )
+      if found is some(circle) { draft.add(circle) }
+    }
+  }
+}
+
+// The trades that a plan is chosen from, in the order of the list.
+internal data Pool { circles: List<List<Int>> = [], is_whole: Bool = true }
+
+// Collects the trades. Once it has `room` of them, each offer only gets its share of as many again,
+// so that the oldest offers don't crowd out the rest.
+internal fn Listing.pool(edit self, room: Int, max_work: Int) -> Pool {
+  var pool = Pool {}, draft = copy @blank
+  draft.work = 0
+  for size in 2..@max_size + 1 {
+    for first in 0..draft.offers.size {
+      most = max(room, pool.circles.size + room / (draft.offers.size * (size - 1)))
+      left_out = @find(first, size, edit draft, max_work, (edit _, circle) => {
+        if pool.circles.size == most { return true }
+        pool.circles.push(circle)
+        false
+      })
+
+      if left_out is not none { pool.is_whole = false }
+      if draft.work > max_work { return Pool { circles: take pool.circles, is_whole: false } }
+    }
+  }
+
+  pool
+}
+
+// Finds the first trade that's wanted, among those of this size that start from this offer and
+// don't clash with the draft. It gives up if the draft's work passes `max_work`.
+fn Listing.find(
+  edit self,
+  first: Int,
+  size: Int,
+  edit draft: Draft,
+  max_work: Int,
+  is_wanted: fn(edit Draft, [Int]) -> Bool,
+) -> List<Int>? {
+  if @circles.links[first].is_empty() { return none }
+
+  moves_back = @moves_back_to(first, size, edit draft)
+  var path: List<Link> = [Link { to: first, needs_partner: false }], tried = List.filled(size, 0)
+  while path.last() is some(last) and draft.work <= max_work {
+    from = last.to
+    link = @circles.links[from].get(tried[path.size - 1]) else {
+      tried[path.size - 1] = 0
+      path.truncate(path.size - 1)
+      continue
+    }
+
+    tried[path.size - 1] += 1
+    draft.work += 1
+    if not (moves_back[link.to] is some(moves) and path.size + moves <= size) { continue }
+    if path.any(step => draft.offers[step.to].volunteer == draft.offers[link.to].volunteer) {
+      continue
+    }
+
+    if not draft.can_move(from, link.to) { continue }
+
+    path.push(link)
+    draft.work += 4 * path.size
+    if path.size == size {
+      if @close(path) is some(circle) and is_wanted(edit draft, circle) { return circle }
+    } else if path.size + @circles.missing_partners(path) <= size {
+      continue
+    }
+
+    path.truncate(path.size - 1)
+  }
+
+  none
+}
+
+// The fewest moves from each offer to `first`, by way of newer offers that aren't served yet. It's
+// none for an offer that's too far away to be in a circle of this size.
+fn Listing.moves_back_to(self, first: Int, size: Int, edit draft: Draft) -> List<Int?> {
+  var moves: List<Int?> = List.filled(draft.offers.size, none), queue = Deque<(Int, Int)>()
+  draft.work += moves.size
+  queue.push_back((first, 0))
+  while queue.pop_front() is some((offer, distance)) and distance + 1 < size {
+    draft.work += @circles.takers[offer].size
+    for taker in @circles.takers[offer] {
+      if taker > first and moves[taker] is none and draft.can_move(taker, offer) {
+        moves[taker] = distance + 1
+        queue.push_back((taker, distance + 1))
+      }
+    }
+  }
+
+  moves
+}
+
+// Joins the ends of a path whose last offer is one move from its first, if that's a listed trade.
+fn Listing.close(edit self, path: [Link]) -> List<Int>? {
+  links = @circles.links[path[path.size - 1].to]
+  var closed = copy path
+  closed[0] = links[links.partition_point(link => link.to < path[0].to)]
+  if @circles.missing_partners(closed) > 0 { return none }
+
+  circle = path.map(link => link.to)
+  if @blank.fits(circle) and not @has_earlier_twin(circle) { circle } else { none }
+}
+
+// A circle that makes the same moves in another order is listed before this one. That's so if it
+// leaves a shift twice, with the newer offer first, and could make the loop between them later on.
+fn Listing.has_earlier_twin(self, circle: [Int]) -> Bool {
+  for again in 2..circle.size {
+    for once in 1..again {
+      if circle[once] < circle[again] or not @share_shift(circle[once], circle[again]) { continue }
+      later = circle[again + 1..] + [circle[0]]
+      if circle[once..again].any(one => later.any(other => @share_shift(one, other))) {
+        return true
+      }
+    }
+  }
+
+  false
+}
+
+fn Listing.share_shift(self, one: Int, other: Int) -> Bool {
+  @blank.offers[one].shift == @blank.offers[other].shift
+}
