@@ -206,6 +206,26 @@ pub fn World.first_come_plan(self, max_people: Int) -> List<List<Offer>> {
   kept
 }
 
+// Tries every set of listed trades in which no offer is used twice.
+pub fn World.best_plan(self, max_people: Int) -> List<List<Offer>> {
+  listed = @circles(max_people)
+  var plans: List<List<List<Offer>>> = [[]]
+  for circle in listed {
+    plans += plans
+      .filter(plan => not plan.any(other => other.any(offer => circle.has(offer))))
+      .map(plan => plan + [circle])
+  }
+
+  plans.sort_by(
+    plan => (
+      -plan.sum(circle => circle.size),
+      @offers.map(offer => not plan.any(circle => circle.has(offer))),
+      listed.map(circle => not plan.has(circle)),
+    )
+  )
+  plans.first_where(plan => @after_plan(plan) is not none) else panic("an empty plan is allowed")
+}
+
 fn labels(numbers: [Int]) -> List<Text> { numbers.map(number => "{number}") }
 fn Offer.seat(self) -> Seat { Seat { volunteer: "{@person}", shift: "{@gives}" } }
 pub fn as_trade(circle: [Offer]) -> Trade { Trade { seats: circle.map(offer => offer.seat()) } }

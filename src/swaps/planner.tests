@@ -1,0 +1,37 @@
+import ./model { World, as_plan }
+import ./search
+
+fn expect_best_plan(seed: u64, max_people: Int) {
+  world = World(seed)
+  expect best_plan(world.as_roster(), world.as_squad(), max_people)
+    == Proposal { plan: as_plan(world.best_plan(max_people)), is_best: true }
+}
+
+type SmallCircle = Int where 2 <= it <= 4
+
+test "the plan is the model's best" (seed: u64, max_people: SmallCircle) {
+  expect_best_plan(seed, max_people)
+}
+
+test "it's the model's best with long circles too" {
+  for seed in 0..150 { expect_best_plan(u64(seed), 6) }
+}
+
+test "a plan that's cut short has listed trades, and serves as many as taking what fits" {
+  var cut_short = 0
+  for seed in 0..150 {
+    world = World(u64(seed))
+    (roster, squad) = (world.as_roster(), world.as_squad())
+    listed = search.find_trades(roster, squad)
+    at_least = world.first_come_plan(4).sum(circle => circle.size)
+    best = best_plan(roster, squad).plan
+    for effort in [0, 2000, 5000, 20_000, 50_000] {
+      Proposal { plan, is_best } = best_plan(roster, squad, effort: effort)
+      expect plan.trades == listed.filter(trade => plan.trades.has(trade))
+      expect plan.trades.sum(trade => trade.seats.size) >= at_least
+      if is_best { expect plan == best } else { cut_short += 1 }
+    }
+  }
+
+  expect 150 <= cut_short <= 600
+}
