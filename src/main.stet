@@ -4,9 +4,10 @@ import io
 import system
 import ./swaps/documents { Rules }
 import ./swaps/plan { Plan }
+import ./swaps/planner
 import ./swaps/roster { Roster }
 import ./swaps/search
-import ./swaps/trade { Refusal }
+import ./swaps/trade { Refusal, Trade }
 import ./wording
 
 claim never uses files except [files.read, save_plan]
@@ -15,6 +16,8 @@ claim never uses files except [files.read, save_plan]
 type Command =
   | check(squad: cli.File, roster: cli.File)              // report short rests and missing mixes
   | list(squad: cli.File, roster: cli.File, ListOptions)  // list the possible trades, best first
+  // choose the trades that serve most offers
+  | plan(squad: cli.File, roster: cli.File, PlanOptions)
   // make a trade, named as list prints it
   | apply(squad: cli.File, roster: cli.File, trade: List<Text>)
   // make all the trades in a file, or none
@@ -24,6 +27,10 @@ data ListOptions {
   max_people: search.CircleSize = search.default_max_people,  // the longest circle to search for
   top: Top = 20,                                              // how many trades to list
   all: Bool,                                                  // list every trade
+}
+
+data PlanOptions {
+  max_people: search.CircleSize = search.default_max_people,  // the longest circle to search for
 }
 
 type Top = Int where 1 <= it < Int.max_value()  // The search is asked for one more.
@@ -70,9 +77,7 @@ fn list_trades(rules: Rules, roster_file: cli.File, options: ListOptions) -> u8 
   limit: search.Limit? = if options.all { none } else { options.top + 1 }
   trades = search.find_trades(roster, rules.squad, options.max_people, limit)
   shown = if options.all { trades[..] } else { trades.first_items(options.top) }
-  for trade in shown {
-    Console.print("{wording.arguments(trade)}\n{wording.moves(trade)}")
-  }
+  print_trades(shown)
 
   if trades.is_empty() {
     Console.print("No trade of up to {options.max_people} people is possible.")
@@ -80,6 +85,31 @@ fn list_trades(rules: Rules, roster_file: cli.File, options: ListOptions) -> u8 
 
   if shown.size < trades.size {
     Console.print("There are more trades. Use --top or --all to see them.")
+  }
+
+  0
+}
+
+fn print_trades(trades: [Trade]) {
+  for trade in trades {
+    Console.print("{wording.arguments(trade)}\n{wording.moves(trade)}")
+  }
+}
+
+fn plan_trades(rules: Rules, roster_file: cli.File, options: PlanOptions) -> u8 {
+  roster = load_roster(roster_file, rules)
+  warn_of_faults(roster, rules)
+  warn_of_stale_offers(roster)
+
+  proposal = planner.best_plan(roster, rules.squad, options.max_people)
+  print_trades(proposal.plan.trades)
+  unserved = proposal.plan.unserved_offers(roster)
+  for seat in unserved { Console.print("# {seat.volunteer} keeps {seat.shift}") }
+
+  served = proposal.plan.served_count()
+  Console.print("# Offers served: {served} of {served + unserved.size}")
+  if not proposal.is_best {
+    Console.print("# The search was cut short, so a better plan may exist.")
   }
 
   0
@@ -162,6 +192,7 @@ fn run(command: Command) -> u8 fails Unusable {
   match command {
     :check(squad, roster) => check_roster(load_rules(squad), roster)
     :list(squad, roster, options) => list_trades(load_rules(squad), roster, options)
+    :plan(squad, roster, options) => plan_trades(load_rules(squad), roster, options)
     :apply(squad, roster, words) => apply_trade(load_rules(squad), roster, words)
     :apply_plan(squad, roster, plan) => apply_plan_file(load_rules(squad), roster, plan)
   }

@@ -423,10 +423,10 @@ test "nobody takes a shift twice" with scenarios {
   })
 }
 
-fn day_and_night() -> Text {
+fn day_and_night(other: Str = "n5") -> Text {
   march(
-    "d1 Dee Ann, d3 Gus Ann, d5 Dee Bob, n5 Gus Cy",
-    "Ann d3 for n5, Ann d1 for d5, Bob d5 for d1, Cy n5 for d3",
+    "d1 Dee Ann, d3 Gus Ann, d5 Dee Bob, {other} Gus Cy",
+    "Ann d3 for {other}, Ann d1 for d5, Bob d5 for d1, Cy {other} for d3",
   )
 }
 
@@ -481,6 +481,96 @@ test "a plan can't pass a shift on, and removes the forgotten offer of it" with 
     expect apply_lines(example_plan) == applied(example_plan)
     expect saved_offers() == ["Fay mon-day", "Dee mon-day"]
   })
+}
+
+// What `plan` prints, without the lines for the moves.
+fn planned() -> List<Text> {
+  printed = run_command("plan squad roster")
+  expect printed.exit_code == 0
+  unindented(printed.stdout)
+}
+
+fn listed_trades() -> List<Text> { unindented(run_command("list squad roster").stdout) }
+
+fn unindented(text: Str) -> List<Text> {
+  text.lines().filter(line => not line.starts_with(" ")).map(line => "{line}")
+}
+
+test "plan prints the best plan, changes nothing, and may have no trades" with scenarios {
+  with_example(() => {
+    expect run_command("plan squad roster") == CommandResult { stdout: example_plan }
+    expect run_command("plan squad roster --max-people 2").stdout
+      == drivers_swap
+        + "# Ann keeps mon-day\n# Bob keeps wed-day\n# Cy keeps fri-day\n# Fay keeps mon-day\n"
+        + "# Offers served: 2 of 6\n"
+    expect run_command("plan squad roster --max-people 1").exit_code == 2
+    expect read_file("roster") == example_roster
+
+    expect apply_lines(example_plan).exit_code == 0
+    nothing = "# Fay keeps mon-day\n# Offers served: 0 of 1\n"
+    expect run_command("plan squad roster") == CommandResult { stdout: nothing }
+    expect apply_lines(nothing) == CommandResult { stdout: "Nothing to apply.\n" }
+  })
+}
+
+test "plan leaves out the top trade if another serves more" with scenarios {
+  with_example(() => {
+    write_file("roster", bob_accepts_monday)
+    expect listed_trades()[0] == "Ann mon-day Bob wed-day"
+    expect run_command("plan squad roster") == CommandResult { stdout: example_plan }
+  })
+}
+
+test "of two trades that clash, plan has the one with the oldest offer" with scenarios {
+  with_example(() => {
+    write_file("roster", day_and_night())
+    expect listed_trades() == ["Ann d3 Cy n5", "Ann d1 Bob d5"]
+    expect planned()
+      == ["Ann d3 Cy n5", "# Ann keeps d1", "# Bob keeps d5", "# Offers served: 2 of 4"]
+
+    write_file("roster", day_and_night(other: "d7"))
+    expect planned() == ["Ann d3 Cy d7", "Ann d1 Bob d5", "# Offers served: 4 of 4"]
+
+    write_file("roster", one_shift_twice())
+    expect listed_trades() == ["Bob d5 Ann d3", "Ann d1 Cy d5"]
+    expect planned()
+      == ["Bob d5 Ann d3", "# Ann keeps d1", "# Cy keeps d5", "# Offers served: 2 of 4"]
+  })
+}
+
+test "plan finds trades whose mix needs them all, but uses only listed ones" with scenarios {
+  with_example(() => {
+    write_file("roster", whole_new_crew())
+    expect planned()
+      == ["Dee d1 Bob d3", "Gus d1 Cy d5", "Ann d1 Eli d7", "# Offers served: 6 of 6"]
+
+    write_file("roster", night_after_a_day_given_up())
+    expect planned()
+      == ["Ann d3 Cy d7", "# Ann keeps d1", "# Bob keeps n3", "# Offers served: 2 of 4"]
+  })
+}
+
+test "plan warns of a stale offer, and doesn't name or count it" with scenarios {
+  with_example(() => {
+    write_file("roster", example_with(offers: extra_offers[..2]))
+    expect run_command("plan squad roster") == CommandResult {
+      stdout: "{drivers_swap}{circle}# Fay keeps mon-day\n# Dee keeps mon-day\n# Offers served: 5 of 7\n",
+      stderr: stale_warnings[0],
+    }
+  })
+}
+
+fn expect_plan_applies_for(name: Str) {
+  with_example(() => {
+    write_file("squad", example_squad.replace(`"Ann"`, json.quote(name)))
+    write_file("roster", example_roster.replace(`"Ann"`, json.quote(name)))
+    expect apply_lines(run_command("plan squad roster").stdout)
+      == applied(example_plan.replace("  Ann", "  {name}"))
+  })
+}
+
+test "a printed plan applies, however odd its names are" with scenarios {
+  expect_plan_applies_for(each("#1 O'Neil", "#1", " Ann", "--", "-a", `"A\n" $'x'`, "\u{feff}Änn"))
 }
 
 fn words_for(offers: [Offer]) -> Text {
@@ -561,6 +651,35 @@ fn compare_commands_with_model(seed: u64) {
 
 test "the commands, and the file they save, agree with the model" (seed: u64) with scenarios {
   compare_commands_with_model(seed)
+}
+
+test "the plan that's printed, and the file that applying it saves, agree with the model" (
+  seed: u64,
+) with scenarios {
+  world = World(seed)
+  best = world.best_plan(4)
+  var expected = best.map(offers => "{words_for(offers)}\n{moves_for(offers)}").join("")
+  for offer in world.live_offers() {
+    if not best.any(offers => offers.has(offer)) {
+      expected.add("# {offer.person} keeps {offer.gives}\n")
+    }
+  }
+
+  expected.add("# Offers served: {best.sum(offers => offers.size)} of {world.live_offers().size}\n")
+  with_example(() => {
+    write_file("squad", world.squad_json())
+    write_file("roster", world.roster_json())
+    expect run_command("plan squad roster") == CommandResult {
+      stdout: expected,
+      stderr: fault_warning_for(world) + stale_warnings_for(world),
+    }
+
+    if best.is_empty() { return }
+
+    expect apply_lines(expected) == applied(expected)
+    expect read_file("roster")
+      == world.after_plan(best).map(next => json.pretty(next.roster_json()) + "\n")
+  })
 }
 
 test "they agree on a roster that has more trades than list shows" with scenarios {

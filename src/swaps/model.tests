@@ -87,6 +87,10 @@ pub fn World.stale_offers(self) -> List<Offer> {
   @offers.filter(offer => not @duties[offer.gives].crew.has(offer.person))
 }
 
+pub fn World.live_offers(self) -> List<Offer> {
+  @offers.filter(offer => @duties[offer.gives].crew.has(offer.person))
+}
+
 // The world that the circle leaves, or none if it isn't allowed.
 pub fn World.after(self, circle: [Offer]) -> World? {
   var next = copy self

@@ -13,6 +13,21 @@ pub fn Plan.gives_up(self, seat: Seat) -> Bool { @trades.any(trade => trade.seat
 
 pub fn Plan.takes(self, place: Seat) -> Bool { @trades.any(trade => trade.takes(place)) }
 
+pub fn Plan.served_count(self) -> Int { @trades.sum(trade => trade.seats.size) }
+
+// The offers that the plan doesn't use, oldest first, apart from the stale ones.
+pub fn Plan.unserved_offers(self, roster: Roster) -> List<Seat> {
+  claim every seat: Seat {
+    result.has(seat)
+      == (roster.offers.has(seat)
+        and roster.works(seat.volunteer, seat.shift)
+        and not @gives_up(seat))
+  }
+
+  roster.offers.keys()
+    .filter(seat => roster.works(seat.volunteer, seat.shift) and not @gives_up(seat))
+}
+
 // Who has this volunteer's place on a shift once everyone has moved.
 internal fn Plan.successor(self, volunteer: Str, id: Str) -> Text {
   seat = Seat { volunteer, shift: id }

@@ -28,7 +28,7 @@ test "a plan that's cut short has listed trades, and serves as many as taking wh
     for effort in [0, 2000, 5000, 20_000, 50_000] {
       Proposal { plan, is_best } = best_plan(roster, squad, effort: effort)
       expect plan.trades == listed.filter(trade => plan.trades.has(trade))
-      expect plan.trades.sum(trade => trade.seats.size) >= at_least
+      expect plan.served_count() >= at_least
       if is_best { expect plan == best } else { cut_short += 1 }
     }
   }
