@@ -15,7 +15,7 @@ internal type Exact {
   failures: List<Int>,      // by offer, how often the search has had to turn back there
 }
 
-internal type CutShort {}
+type CutShort {}
 
 // `start` is a plan that's allowed, and `blank` is an empty draft.
 internal fn Exact.new(
@@ -29,8 +29,13 @@ internal fn Exact.new(
   Exact { pool, draft: blank, max_work, best: start, is_required, failures }
 }
 
-// If this fails, `best` is still allowed, and at least as good as it was.
-internal fn Exact.run(edit self) fails CutShort {
+// Runs the search. If it's cut short, `best` is still allowed, and at least as good as it was.
+internal fn Exact.finishes(edit self) -> Bool {
+  @run() catch _ { return false }
+  true
+}
+
+fn Exact.run(edit self) fails CutShort {
   var trades = List.filled_by(@pool.size, trade => trade)
   while @can_serve(@most_served() + 1, edit trades) {}
 

@@ -2,6 +2,7 @@
 import ./circles { Circles }
 import ./draft { Draft, circles_of }
 import ./exact { Exact }
+import ./improve { improved }
 import ./listing { Listing }
 import ./plan { Plan }
 import ./roster { Roster }
@@ -14,7 +15,8 @@ pub data Proposal {
   is_best: Bool,  // false if the search was cut short
 }
 
-// How many steps each part of the search may take. A step is a few nanoseconds.
+// How many steps the exact search may take, at a few nanoseconds each. The other parts of the
+// search get limits in proportion.
 pub const default_effort = 400_000_000
 
 // Makes the best plan that's allowed from the trades that `find_trades` lists. The better of two
@@ -36,12 +38,12 @@ pub fn best_plan(
   var listing = Listing(circles, blank), draft = copy blank
   listing.add_what_fits(edit draft)
 
-  pool = listing.pool(effort / 1000, effort)
-  var exact = Exact(pool.circles, draft.moves, blank, effort), is_best = pool.is_whole
-  exact.run() catch _ { is_best = false }
-
+  pool = listing.pool(effort / 2000, effort / 2)
+  var exact = Exact(pool.circles, draft.moves, blank, effort)
+  is_best = pool.is_whole and exact.finishes()
+  moves = if is_best { exact.best } else { improved(pool.circles, exact.best, blank, effort / 4) }
   plan = Plan {
-    trades: circles_of(exact.best)
+    trades: circles_of(moves)
       .map(circle => Trade { seats: circle.map(offer => circles.seats[offer]) }),
   }
 
