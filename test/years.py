@@ -94,7 +94,7 @@ def add_old_doubles(squad, roster):
     ]
 
 
-def run(command, squad, roster, limit):
+def run(command, squad, roster, limit, arguments=()):
     """Returns the lines that were printed and the CPU seconds, which a busy machine hardly changes."""
     def set_limit():
         resource.setrlimit(resource.RLIMIT_CPU, (limit, limit))
@@ -104,7 +104,7 @@ def run(command, squad, roster, limit):
             file.write(json.dumps(document))
 
     before = resource.getrusage(resource.RUSAGE_CHILDREN)
-    words = [os.environ["PROGRAM"], command, "squad.json", "roster.json"]
+    words = [os.environ["PROGRAM"], command, "squad.json", "roster.json", *arguments]
     done = subprocess.run(words, capture_output=True, text=True, preexec_fn=set_limit)
     after = resource.getrusage(resource.RUSAGE_CHILDREN)
     seconds = after.ru_utime + after.ru_stime - before.ru_utime - before.ru_stime
