@@ -137,22 +137,20 @@ fn Exact.outlook(edit self, goal: Int, trades: [Int]) -> Outlook {
 
 // There are seats for all the required offers, and for enough others to reach the goal.
 fn Exact.has_seats(edit self, goal: Int, choices: [List<Int>]) -> Bool {
-  var seating = Seating(choices), seated = @draft.served
+  var seating = Seating(choices)
   for offer in 0..choices.size {
     if @draft.serves(offer) or not @is_required[offer] { continue }
     if not seating.add(offer, edit @draft.work) {
       @failures[offer] += 1
       return false
     }
-
-    seated += 1
   }
 
   for offer in 0..choices.size {
-    if not @is_required[offer] and seating.add(offer, edit @draft.work) { seated += 1 }
+    if not @is_required[offer] { seating.add(offer, edit @draft.work) }
   }
 
-  seated >= goal
+  @draft.served + seating.count >= goal
 }
 
 // Returns how many items pass the test.
