@@ -188,6 +188,7 @@ fn warn_of_stale_offers(roster: Roster) {
 fn run(command: Command) -> u8 fails Unusable {
   claim if command is not (:apply(_, _, _) | :apply_plan(_, _, _)) { save_plan never called }
   claim save_plan.calls.size <= 1
+  claim before save_plan(_, _, plan) { not plan.trades.is_empty() }
 
   match command {
     :check(squad, roster) => check_roster(load_rules(squad), roster)
