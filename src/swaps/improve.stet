@@ -27,9 +27,10 @@ internal fn improved(pool: [List<Int>], start: Moves, take blank: Draft, max_wor
   servable = List
     .filled_by(start.size, offer => offer)
     .filter(offer => not trades_by_offer[offer].is_empty())
+  ceiling = servable.count(offer => start[offer] is none) + blank.served
   var improver = Improver { pool, trades_by_offer, draft: blank }
   var best = copy start, most = improver.draft.served
-  while improver.draft.work < max_work and most < servable.size {
+  while improver.draft.work < max_work and most < ceiling {
     offer = servable[improver.rng.below(servable.size)]
     improver.draft.work += 1
     if not improver.draft.serves(offer) { improver.try_serving(offer) }
