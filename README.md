@@ -1,6 +1,6 @@
 # Shift swap cycle finder
 
-A library and a small command that find circles of shift trades, where one volunteer takes a second's shift, the second takes a third's, and the last takes the first's. Each person in a circle gives up exactly one shift. A trade is applied whole or not at all, never gives anyone a short rest that they didn't already have, and leaves every shift that it touches with its required mix.
+A library and a small command that find circles of shift trades, where one volunteer takes a second's shift, the second takes a third's, and the last takes the first's. Each person in a circle gives up exactly one shift. A trade is applied whole or not at all, never gives anyone a short rest that they didn't already have, and leaves every shift that it touches with its required mix. Several trades can be chosen together and applied as one plan, with the same guarantees.
 
 ## The command
 
@@ -25,10 +25,47 @@ Build it with `stet build -o tmp/swaps`, and try it on a copy of the example:
 - `list` shows the best 20 trades of up to 4 people. Trades with fewer people come first, and then those with the oldest offer. `--top N`, `--all` and `--max-people N` change the numbers. Each person beyond four can multiply the search time, to minutes or more if the offers accept many shifts. Listed trades may compete with each other.
 - `apply` takes a trade's first line from `list`. It checks the trade again, moves everyone, and removes the offers that were used. It also removes any offer that one of them had of the shift that they take.
 - `check` reports every short rest and missing mix.
+- `plan` chooses listed trades that can all be made together, and `apply-plan` makes them. See [Plans](#plans).
 
-An offer is stale if its volunteer isn't on its shift, and no trade uses it. `check` and `list` warn of each on standard error, as in `swaps: warning: Gus offers fri-night but isn't on it`. It isn't a fault, and doesn't change the exit code. If the coordinator puts that volunteer back on the shift by hand, their offer counts again.
+An offer is stale if its volunteer isn't on its shift, and no trade uses it. `check`, `list` and `plan` warn of each on standard error, as in `swaps: warning: Gus offers fri-night but isn't on it`. It isn't a fault, and doesn't change the exit code. If the coordinator puts that volunteer back on the shift by hand, their offer counts again.
 
-The exit code is 1 for a refused trade or a failed check, and 2 for a bad command line or a file that can't be read, understood or saved. It's 101 if the output can't be written, though `apply` has made its trade by then.
+The exit code is 1 for a refused trade or plan, or a failed check, and 2 for a bad command line or a file that can't be read, understood or saved. It's 101 if the output can't be written, though `apply` or `apply-plan` has made its trades by then.
+
+## Plans
+
+    $ cp example/roster.json tmp/
+    $ tmp/swaps plan example/squad.json tmp/roster.json | tee tmp/plan.txt
+    Dee fri-night Gus wed-day
+      Dee gives up fri-night and takes wed-day
+      Gus gives up wed-day and takes fri-night
+    Ann mon-day Bob wed-day Cy fri-day
+      Ann gives up mon-day and takes wed-day
+      Bob gives up wed-day and takes fri-day
+      Cy gives up fri-day and takes mon-day
+    # Fay keeps mon-day
+    # Offers served: 5 of 6
+    $ tmp/swaps apply-plan example/squad.json tmp/roster.json tmp/plan.txt
+    Applied:
+      Dee gives up fri-night and takes wed-day
+      Gus gives up wed-day and takes fri-night
+      Ann gives up mon-day and takes wed-day
+      Bob gives up wed-day and takes fri-day
+      Cy gives up fri-day and takes mon-day
+
+`plan` changes nothing. It chooses from the trades that `list --all` shows for the same `--max-people`. Of two plans, the better serves more offers, or else the oldest offer that only one of them serves, or else has the first-listed trade that only one of them has. Stale offers aren't named or counted.
+
+`apply-plan` makes all of a file's trades, or none. You can delete or add trades first. Blank lines, indented lines and those that start with `#` are ignored, and each other line names a trade as `list` prints it. Every move has to be agreed on the current roster, and nobody can give up or take the same shift twice. Rest and mix are judged on the roster that the whole plan leaves, so deleting one trade can spoil the rest.
+
+The search stops after a fixed amount of work, and then ends with `# The search was cut short, so a better plan may exist.` Such a plan never serves fewer offers than going down the list and keeping each trade that still fits, and usually far more, but it may pass over older offers. Without that line, the plan is the best.
+
+| The roster, with circles of up to four | The search | Time |
+|-|-|-|
+| A month of 16 offers that accept 25 shifts each, or 40 that accept 12 | finishes, unless the offers crowd onto a few shifts that they all accept | usually under a second |
+| A month of 60 offers that accept every shift | is usually cut short | up to 5 s |
+| A year of 2,190 offers that accept ten shifts each | is cut short | up to 5 s |
+| Five such years | is cut short | about 15 s |
+
+Beyond that there's no limit on the time, since going down the list once is never cut short. It grows with the square of the number of offers. Each person beyond four in `--max-people` can multiply it, as for `list`: that year still takes seconds with 12, and more than five minutes with 60. A roster with more than about 200,000 trades is always cut short.
 
 ## The files
 
@@ -58,6 +95,8 @@ pub fn after_best_trade(squad_json: Str, roster_json: Str) -> Roster {
 
 You can also build a `Squad`, a `Roster` and a `Trade` directly. `trade.refusal(roster, squad)` says why a trade can't be made, `roster.faults(squad)` gives the faults that `check` reports, and `roster.stale_offers()` the offers that it warns of.
 
+For plans, `planner.best_plan(roster, squad)` gives a `plan`, and says in `is_best` whether the search finished. Its `effort` sets the amount of work. A `Plan` is a list of `trades`, with `refusal` and `apply` as for a trade, and `served_count()` and `unserved_offers(roster)`. `documents.apply_plan` applies one to a roster's text.
+
 ## What's proved, and what's tested
 
 The proofs cover every call that returns.
@@ -69,6 +108,12 @@ Proved of a trade:
 - An accepted trade moves all of its people and nobody else, and removes just the offers it used and those that its people had of the shifts they take. So nobody is left offering a shift that they've just taken. A refused trade leaves the roster as it was.
 - The reason for a refusal is true, and is about one of that trade's moves or shifts. If it's a short rest, it's one that the trade would add.
 
+Proved of a plan:
+- A plan is accepted exactly if each move is agreed on the current roster, nobody gives up or takes a shift twice, and the roster it leaves has no new short rest and has the mix of every shift that it touches.
+- An accepted plan moves all of its people and nobody else, and removes just the offers that its trades would. Nobody is left offering a shift that they've just taken. A refused plan leaves the roster as it was, and the reason is true.
+- The order of its trades changes neither the verdict nor the crews and offers that it leaves. A plan of one trade has that trade's verdict and effect.
+- The offers that it's said to leave unserved are exactly those that it doesn't use and that aren't stale.
+
 Proved of the search and the check:
 - Every trade that's found would be accepted, has no more people than were asked for, and is listed once.
 - No such trade is missed. If there's a limit, a trade is only left out when the list is full of trades that rank at least as high.
@@ -78,15 +123,19 @@ Proved of the search and the check:
 
 Proved of the files:
 - A squad or a roster that's accepted is read as it was written. A roster that decodes is accepted exactly if its times are valid, each shift ends after it starts, everything it names exists, and no shift, offer or member of a crew is repeated.
-- Given such a roster, `documents.apply_trade` accepts every allowed trade and no other. The text it returns reads back as the traded roster. The other offers, the order of every list and the way the times were written stay as they were.
-- Only the `apply` command writes. It makes at most one update, which saves that function's text for the contents it found, and it prints "Applied" only after that has succeeded.
+- Given such a roster, `documents.apply_trade` and `apply_plan` accept every allowed trade or plan, and no other. The text they return reads back as the traded roster. The other offers, the order of every list and the way the times were written stay as they were.
+- Only `apply` and `apply-plan` write, and never for a plan without trades. A run makes at most one update, which saves `apply_plan`'s text for the contents it found, and it prints "Applied" only after that has succeeded.
+
+Checked on every call of `best_plan`: that the plan it returns would be accepted. If it wouldn't, the command would stop before printing it.
 
 Checked on every save: that the new text has no half of a surrogate pair, which the proof that it reads back needs, and which the JSON library doesn't promise. If it had one, the command would stop before saving. The proofs also assume the claims of Stet's own libraries, such as those for JSON and times.
 
 Only tested:
 - The small lookups that the claims share with the code: who works a shift, who holds a qualification, what counts as a circle, and who moves where in one. A brute-force model checks them, along with the order of stale offers and of trades that tie, and that no fault is named twice.
-- How the commands read their arguments, pass them to the library and print its answers. The model is run against all three commands, and against the file that each `apply` saves.
+- That a plan has only listed trades, in the order of the list, that it's the best unless it says otherwise, and that one that's cut short serves as many as going down the list. The model tries every plan on small rosters, and test/plans.py does on ordinary months.
+- How the commands read their arguments and a plan's file, pass them to the library and print its answers. The model is run against all five commands, and against the files that they save. That a printed plan reads back is tested with odd names too.
 - Which squad files are refused, that bad names and unknown fields are refused, and the wording of mistakes and refusals.
 - The saved roster is the old one or the new one after a crash, a power cut or a disk failure, and two commands at once take turns.
 - That the program finishes, and doesn't panic. test/large.py runs a year of 730 shifts with 2,190 offers.
 - How long a listing takes. For that year, the best 20 trades of up to four people take under a second if each offer accepts ten shifts, and a few seconds if each accepts hundreds. test/speed.py, test/old_rests.py and slow/speed.py check a time limit on small and large squads, opposing wishes, old short rests and shifts that lack their mix. Some other roster may take longer.
+- How long a plan takes, and that its search finishes on an ordinary month. test/plans.py checks both on drawn rosters, up to the year above.
