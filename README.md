@@ -62,10 +62,10 @@ The search stops after a fixed amount of work, and then ends with `# The search 
 |-|-|-|
 | A month of 16 offers that accept 25 shifts each, or 40 that accept 12 | finishes, unless the offers crowd onto a few shifts that they all accept | usually under a second |
 | A month of 60 offers that accept every shift | is usually cut short | up to 5 s |
-| A year of 2,190 offers that accept ten shifts each | is cut short | up to 5 s |
+| A year of 2,190 offers that accept ten shifts each | is usually cut short | up to 5 s |
 | Five such years | is cut short | about 15 s |
 
-Beyond that there's no limit on the time, since going down the list once is never cut short. It grows with the square of the number of offers. Each person beyond four in `--max-people` can multiply it, as for `list`: that year still takes seconds with 12, and more than five minutes with 60. A roster with more than about 200,000 trades is always cut short.
+Beyond that there's no limit on the time, since going down the list once is never cut short. It grows with the square of the number of offers. Each person beyond four in `--max-people` can multiply it, as for `list`: that year still takes seconds with 12, and minutes or more with 60. The search holds a few hundred thousand trades, so on a roster with more it's always cut short.
 
 ## The files
 
