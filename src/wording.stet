@@ -18,6 +18,7 @@ pub fn stale_offer(seat: Seat) -> Text { "{seat.volunteer} offers {seat.shift} b
 pub fn refusal(reason: Refusal) -> Text {
   match reason {
     :not_on_shift(seat) => "{seat.volunteer} isn't on {seat.shift}"
+    :already_started(shift) => "{shift} has already started"
     :not_offered(seat) => "{seat.volunteer} hasn't offered {seat.shift}"
     :not_accepted(seat, wanted) => "{seat.volunteer} hasn't accepted {wanted} for {seat.shift}"
     :already_on_shift(seat) => "{seat.volunteer} is already on {seat.shift}"

@@ -30,7 +30,7 @@ internal data Link { to: Int, needs_partner: Bool }
 internal fn Circles.new(roster: Roster, squad: Squad, max_people: Int) -> Circles {
   claim result.describes(roster, squad) and result.max_people == max_people
 
-  seats = roster.offers.keys().filter(seat => roster.works(seat.volunteer, seat.shift))
+  seats = roster.offers.keys().filter(seat => roster.is_in_play(seat))
   var offers_of = Map<Text, List<Int>>()
   for offer, seat in seats {
     invariant indexes_shifts(offers_of, seats[..offer])

@@ -10,7 +10,14 @@ import ./trade { Refusal, Trade, is_circle }
 
 type Duty { start: Int, end: Int, needs: List<Int>, crew: List<Int> }
 pub data Offer { person: Int, gives: Int, accepts: List<Int> }
-pub type World { rest: Int, skills: List<List<Int>>, duties: List<Duty>, offers: List<Offer> }
+
+pub type World {
+  rest: Int,
+  skills: List<List<Int>>,
+  duties: List<Duty>,
+  offers: List<Offer>,
+  now: Int? = none,
+}
 
 const people = 7
 const duty_count = 5
@@ -44,6 +51,19 @@ pub fn World.new(seed: u64) -> World {
 
   rng.shuffle(edit offers)
   World { rest: rng.below(3), skills, duties, offers }
+}
+
+// The same roster, at the very hour that one of its shifts starts or an hour to either side. It's
+// one of the first three, so that some trades are often left.
+pub fn World.under_way(seed: u64) -> World {
+  var world = World(seed), rng = random.new(~seed)
+  world.now = world.duties.map(duty => duty.start).sorted()[rng.below(3)] + rng.below(3) - 1
+  world
+}
+
+fn World.is_to_come(self, id: Int) -> Bool {
+  now = @now else return true
+  @duties[id].start > now
 }
 
 fn World.can_fill(self, needs: [Int], crew: [Int]) -> Bool {
@@ -88,7 +108,7 @@ pub fn World.stale_offers(self) -> List<Offer> {
 }
 
 pub fn World.live_offers(self) -> List<Offer> {
-  @offers.filter(offer => @duties[offer.gives].crew.has(offer.person))
+  @offers.filter(offer => @duties[offer.gives].crew.has(offer.person) and @is_to_come(offer.gives))
 }
 
 // The world that the circle leaves, or none if it isn't allowed.
@@ -96,6 +116,7 @@ pub fn World.after(self, circle: [Offer]) -> World? {
   var next = copy self
   for at, offer in circle {
     taken = circle[(at + 1) % circle.size]
+    if not @is_to_come(offer.gives) or not @is_to_come(taken.gives) { return none }
     if not offer.accepts.has(taken.gives) or @duties[taken.gives].crew.has(offer.person) {
       return none
     }
@@ -150,6 +171,10 @@ pub fn World.objections(self, circles: [List<Offer>]) -> List<Refusal> {
     seat = offer.seat()
     place = Seat { ..seat, shift: "{taken.gives}" }
     if not @duties[offer.gives].crew.has(offer.person) { reasons.push(:not_on_shift(seat)) }
+    for id in [offer.gives, taken.gives] {
+      if not @is_to_come(id) { reasons.push(:already_started("{id}")) }
+    }
+
     if not @offers.has(offer) { reasons.push(:not_offered(seat)) }
     if not offer.accepts.has(taken.gives) { reasons.push(:not_accepted(seat, place.shift)) }
     if @duties[taken.gives].crew.has(offer.person) { reasons.push(:already_on_shift(place)) }
@@ -248,7 +273,8 @@ pub fn World.as_roster(self) -> Roster {
     shifts["{id}"] = Shift { hours, needs: labels(duty.needs), crew: labels(duty.crew) }
   }
 
-  Roster { shifts, offers: Map.of(@offers, offer => (offer.seat(), Set.of(labels(offer.accepts)))) }
+  offers = Map.of(@offers, offer => (offer.seat(), Set.of(labels(offer.accepts))))
+  Roster { shifts, offers, now: @now.map(hour => Moment.epoch() + 1h * hour) }
 }
 
 fn json_list(numbers: [Int]) -> Text { "[{numbers.map(number => "\"{number}\"").join(",")}]" }
@@ -287,8 +313,8 @@ pub fn World.roster_json(self) -> Text {
 
 // Lists the trades and then tries them all in turn, so that many have been spoiled by then.
 // Returns the circles that were listed.
-fn compare_with_model(seed: u64, max_people: Int) -> List<List<Offer>> {
-  var world = World(seed)
+fn compare_with_model(drawn: World, max_people: Int) -> List<List<Offer>> {
+  var world = copy drawn
   var roster = world.as_roster()
   squad = world.as_squad()
   circles = world.circles(max_people)
@@ -314,12 +340,12 @@ fn compare_with_model(seed: u64, max_people: Int) -> List<List<Offer>> {
 type SmallCircle = Int where 2 <= it <= 4
 
 test "searching and applying agree with the model" (seed: u64, max_people: SmallCircle) {
-  _ = compare_with_model(seed, max_people)
+  _ = compare_with_model(each(World(seed), World.under_way(seed)), max_people)
 }
 
 test "they agree on long circles, and on those that pass through a shift twice" {
   var circles = List<List<Offer>>()
-  for seed in 0..150 { circles += compare_with_model(u64(seed), 6) }
+  for seed in 0..150 { circles += compare_with_model(World(u64(seed)), 6) }
 
   expect circles.count(circle => circle.size == 6) >= 10
   expect circles.count(circle => Set.of(circle.map(offer => offer.gives)).size < circle.size) >= 100
@@ -327,7 +353,7 @@ test "they agree on long circles, and on those that pass through a shift twice" 
 
 // `list` always has a limit, unless it's given --all.
 test "a search with a limit gives the model's best trades" (seed: u64, max_people: SmallCircle) {
-  world = World(seed)
+  world = each(World(seed), World.under_way(seed))
   roster = world.as_roster()
   ranked = world.circles(max_people).map(circle => as_trade(circle))
   for limit in 1..=ranked.size + 1 {
@@ -387,8 +413,25 @@ test "applying a plan agrees with the model, in any order, and after it's been s
   expect needed_each_other >= 3
 }
 
+test "they agree on trades that were listed before some of the shifts started" {
+  var rng = random.new(1), verdicts = List<Bool>()
+  for seed in 0..150 {
+    world = World.under_way(u64(seed))
+    _ = compare_with_model(world, 6)
+    earlier = World(u64(seed)).circles(4)
+    for circle in earlier {
+      is_accepted = as_trade(circle).refusal(world.as_roster(), world.as_squad()) is none
+      expect compare_plan_with_model(world, [circle]) == is_accepted
+      _ = compare_plan_with_model(world, [circle] + rng.sample(earlier, 1))
+      verdicts.push(is_accepted)
+    }
+  }
+
+  expect [true, false].all(verdict => verdicts.count(other => other == verdict) >= 50)
+}
+
 test "a plan of one trade is judged as that trade is, for the same reason" (seed: u64) {
-  world = World(seed)
+  world = each(World(seed), World.under_way(seed))
   (roster, squad) = (world.as_roster(), world.as_squad())
   var rng = random.new(seed)
   for size in [2, 2, 2, 3, 3, 4] {

@@ -15,17 +15,15 @@ pub fn Plan.takes(self, place: Seat) -> Bool { @trades.any(trade => trade.takes(
 
 pub fn Plan.served_count(self) -> Int { @trades.sum(trade => trade.seats.size) }
 
-// The offers that the plan doesn't use, oldest first, apart from the stale ones.
+// The offers that the plan doesn't use, oldest first, apart from the stale ones and those of shifts
+// that have started.
 pub fn Plan.unserved_offers(self, roster: Roster) -> List<Seat> {
   claim every seat: Seat {
     result.has(seat)
-      == (roster.offers.has(seat)
-        and roster.works(seat.volunteer, seat.shift)
-        and not @gives_up(seat))
+      == (roster.offers.has(seat) and roster.is_in_play(seat) and not @gives_up(seat))
   }
 
-  roster.offers.keys()
-    .filter(seat => roster.works(seat.volunteer, seat.shift) and not @gives_up(seat))
+  roster.offers.keys().filter(seat => roster.is_in_play(seat) and not @gives_up(seat))
 }
 
 // Who has this volunteer's place on a shift once everyone has moved.
@@ -135,6 +133,10 @@ pub fn Plan.refusal(self, roster: Roster, squad: Squad) -> Refusal? {
     return :not_on_shift(lost)
   }
 
+  if @failing_seat(seat => not roster.has_started(seat.shift)) is some(late) {
+    return :already_started(late.shift)
+  }
+
   if @repetition() is some(refusal) { return refusal }
   for done, trade in @trades {
     invariant every earlier in @trades[..done] { @lets_move(earlier, roster, squad) }
@@ -185,7 +187,7 @@ fn Plan.repetition(self) -> Refusal? {
 
 // Judges the moves of one of the plan's trades.
 fn Plan.trade_refusal(self, trade: Trade, roster: Roster, squad: Squad) -> Refusal? {
-  proved require every seat in trade.seats { roster.works(seat.volunteer, seat.shift) }
+  proved require every seat in trade.seats { roster.is_in_play(seat) }
   claim (result is none) == @lets_move(trade, roster, squad)
   claim if result is some(refusal) {
     any at, seat in trade.seats {

@@ -1,8 +1,7 @@
 import ./model { World, as_plan }
 import ./search
 
-fn expect_best_plan(seed: u64, max_people: Int) {
-  world = World(seed)
+fn expect_best_plan(world: World, max_people: Int) {
   expect best_plan(world.as_roster(), world.as_squad(), max_people)
     == Proposal { plan: as_plan(world.best_plan(max_people)), is_best: true }
 }
@@ -10,11 +9,14 @@ fn expect_best_plan(seed: u64, max_people: Int) {
 type SmallCircle = Int where 2 <= it <= 4
 
 test "the plan is the model's best" (seed: u64, max_people: SmallCircle) {
-  expect_best_plan(seed, max_people)
+  expect_best_plan(each(World(seed), World.under_way(seed)), max_people)
 }
 
 test "it's the model's best with long circles too" {
-  for seed in 0..150 { expect_best_plan(u64(seed), 6) }
+  for seed in 0..150 {
+    expect_best_plan(World(u64(seed)), 6)
+    expect_best_plan(World.under_way(u64(seed)), 6)
+  }
 }
 
 test "a plan that's cut short has listed trades, and serves as many as taking what fits" {

@@ -23,12 +23,22 @@ pub data Roster {
   shifts: Map<Text, Shift>,  // by id
   // the shifts that would be accepted for each seat, oldest offer first
   offers: Map<Seat, Set<Text>>,
+  now: Moment? = none,  // Shifts that have started by then can't be traded.
 }
 
 pub type Fault = short_rest(volunteer: Text, first: Text, second: Text) | lacks_mix(shift: Text)
 
 pub fn Roster.works(self, volunteer: Str, id: Str) -> Bool {
   @shifts.get(id) is some(shift) and shift.crew.has(volunteer)
+}
+
+pub fn Roster.has_started(self, id: Str) -> Bool {
+  @now is some(now) and @shifts.get(id) is some(shift) and shift.hours.start <= now
+}
+
+// The volunteer is on this shift, and it's still to come.
+pub fn Roster.is_in_play(self, seat: Seat) -> Bool {
+  @works(seat.volunteer, seat.shift) and not @has_started(seat.shift)
 }
 
 // The offers whose volunteer isn't on the shift, oldest first. No trade can use them.

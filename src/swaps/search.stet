@@ -1,5 +1,5 @@
 // Finds the trades that a roster allows.
-import ./circles { Circles, stale_offers_dont_count }
+import ./circles { Circles, unusable_offers_dont_count }
 import ./roster { Roster }
 import ./shortlist { Shortlist }
 import ./squad { Squad }
@@ -42,6 +42,6 @@ pub fn find_trades(
   circles = Circles(roster, squad, max_people)
   var shortlist = Shortlist(roster, squad, limit)
   circles.propose(edit shortlist)
-  proof stale_offers_dont_count(circles, roster, squad)
+  proof unusable_offers_dont_count(circles, roster, squad)
   shortlist.trades
 }

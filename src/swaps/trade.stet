@@ -14,6 +14,7 @@ pub fn is_circle(seats: [Seat]) -> Bool {
 
 pub type Refusal =
   | not_on_shift(Seat)
+  | already_started(shift: Text)
   | not_offered(Seat)
   | not_accepted(Seat, wanted: Text)
   | already_on_shift(Seat)
@@ -73,10 +74,11 @@ internal fn Trade.successor(self, volunteer: Str, id: Str) -> Text {
   @seats[if at == 0 { @seats.size - 1 } else { at - 1 }].volunteer
 }
 
-// Everyone gives up a shift that they work and have offered, for a new one that they'd accept.
+// Everyone gives up a shift that they work and have offered, for a new one that they'd accept, and
+// none of those shifts has started.
 pub spec fn Trade.is_agreed(self, roster: Roster) -> Bool {
   every at, seat in @seats {
-    roster.works(seat.volunteer, seat.shift)
+    roster.is_in_play(seat)
       and not roster.works(seat.volunteer, @destination(at))
       and roster.offers.get(seat) is some(accepted)
       and accepted.has(@destination(at))
@@ -128,6 +130,7 @@ pub spec fn move_deserves(
 ) -> Bool {
   match refusal {
     :not_on_shift(named) => named == seat and not roster.works(seat.volunteer, seat.shift)
+    :already_started(id) => id == seat.shift and roster.has_started(id)
     :not_offered(named) => named == seat and not roster.offers.has(seat)
     :not_accepted(named, wanted) => named == seat
       and wanted == destination
@@ -152,6 +155,11 @@ pub fn Trade.refusal(self, roster: Roster, squad: Squad) -> Refusal? {
 
   if @seats.first_where(seat => not roster.works(seat.volunteer, seat.shift)) is some(lost) {
     return :not_on_shift(lost)
+  }
+
+  // Each shift that's taken is one that's given up, so this covers both.
+  if @seats.first_where(seat => roster.has_started(seat.shift)) is some(late) {
+    return :already_started(late.shift)
   }
 
   for at, seat in @seats {

@@ -34,6 +34,29 @@ test "a seat has to be held and offered" {
   expect judge(roster, "ann mon cy sun") == :not_on_shift(Seat { volunteer: "cy", shift: "sun" })
 }
 
+test "a shift can't be traded from the moment that it starts, even once it's over" {
+  var roster = three_medics(["ann mon wed", "bob wed mon"])
+  trade = each("ann mon bob wed", "bob wed ann mon")
+  roster.now = Moment.epoch() - 1us
+  expect judge(roster, trade) is none
+
+  roster.now = Moment.epoch() + each(0s, 6h, 13h)
+  expect judge(roster, trade) == :already_started("mon")
+}
+
+test "a shift that has started still counts for rest" {
+  var roster = roster_of(
+    [
+      shift_at("day", 0, "", "ann"),
+      shift_at("night", 12, "", "bob"),
+      shift_at("fri", 96, "", "ann"),
+    ],
+    ["ann fri night", "bob night fri"],
+  )
+  roster.now = Moment.epoch() + 1h
+  expect judge(roster, "ann fri bob night") == :would_leave(:short_rest("ann", "day", "night"))
+}
+
 test "nobody takes a second place on their own shift" {
   roster = roster_of(
     [shift_at("mon", 0, "", "ann"), shift_at("wed", 48, "", "ann bob")],

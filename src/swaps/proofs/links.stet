@@ -1,9 +1,9 @@
 // The links leave out no move that could be part of a trade.
 part of circles
 
-// It has each offer that isn't stale, and that offer's links.
+// It has each offer that's in play, and that offer's links.
 internal spec fn Circles.describes(self, roster: Roster, squad: Squad) -> Bool {
-  @seats == roster.offers.keys().filter(seat => roster.works(seat.volunteer, seat.shift))
+  @seats == roster.offers.keys().filter(seat => roster.is_in_play(seat))
     and every from, seat in @seats {
       are_links_of(seat, @links[from], @seats, @max_people, roster, squad)
     }

@@ -24,8 +24,8 @@ internal spec fn Circles.deserves_place(self, trade: Trade, shortlist: Shortlist
   not shortlist.is_full() or any listed in shortlist.trades { trade.outranks(listed, @seats) }
 }
 
-// Leaving out the stale offers doesn't change which of two trades is better.
-internal proof fn stale_offers_dont_count(circles: Circles, roster: Roster, squad: Squad) {
+// Leaving out the offers that are out of play doesn't change which of two trades is better.
+internal proof fn unusable_offers_dont_count(circles: Circles, roster: Roster, squad: Squad) {
   require circles.describes(roster, squad)
   claim every one: Trade {
     every other: Trade {
@@ -39,9 +39,9 @@ internal proof fn stale_offers_dont_count(circles: Circles, roster: Roster, squa
 }
 
 proof fn filter_keeps_oldest(offers: [Seat], one: Trade, other: Trade, roster: Roster) {
-  require every seat in one.seats + other.seats { roster.works(seat.volunteer, seat.shift) }
+  require every seat in one.seats + other.seats { roster.is_in_play(seat) }
 
-  spec live = offers.filter(seat => roster.works(seat.volunteer, seat.shift))
+  spec live = offers.filter(seat => roster.is_in_play(seat))
   claim (one.oldest_offer(live) < other.oldest_offer(live))
     == (one.oldest_offer(offers) < other.oldest_offer(offers))
 
