@@ -2,6 +2,7 @@
 import cli
 import io
 import system
+import time
 import ./swaps/documents { Rules }
 import ./swaps/plan { Plan }
 import ./swaps/planner
@@ -25,17 +26,24 @@ type Command =
 
 data ListOptions {
   max_people: search.CircleSize = search.default_max_people,  // the longest circle to search for
-  top: Top = 20,                                              // how many trades to list
-  all: Bool,                                                  // list every trade
+  top: Top = 20,  // how many trades to list
+  all: Bool,  // list every trade
+  now: Time?,  // leave out the shifts that have started by then
 }
 
 data PlanOptions {
   max_people: search.CircleSize = search.default_max_people,  // the longest circle to search for
+  now: Time?,  // leave out the shifts that have started by then
 }
 
 type Top = Int where 1 <= it < Int.max_value()  // The search is asked for one more.
 
+// This reads just what the roster's times do. A Moment would also take years such as +002027.
+type Time = time.Timestamp
+
 Command is cli.Cli
+ListOptions is cli.Cli { now as "--now TIME" }
+PlanOptions is cli.Cli { now as "--now TIME" }
 
 // A file that can't be read, understood or saved, or a command line that makes no sense.
 type Unusable { message: Text }
@@ -45,9 +53,9 @@ fn load_rules(file: cli.File) -> Rules fails Unusable {
   documents.read_rules(source) catch e { fail mistake_in(file, e.reason) }
 }
 
-fn load_roster(file: cli.File, rules: Rules) -> Roster fails Unusable {
+fn load_roster(file: cli.File, rules: Rules, now: Moment? = none) -> Roster fails Unusable {
   source = read(file)
-  documents.read_roster(source, rules) catch e { fail mistake_in(file, e.reason) }
+  documents.read_roster(source, rules, now) catch e { fail mistake_in(file, e.reason) }
 }
 
 fn read(file: cli.File) -> Text fails Unusable {
@@ -70,7 +78,7 @@ fn check_roster(rules: Rules, roster_file: cli.File) -> u8 {
 }
 
 fn list_trades(rules: Rules, roster_file: cli.File, options: ListOptions) -> u8 {
-  roster = load_roster(roster_file, rules)
+  roster = load_roster(roster_file, rules, options.now?.moment())
   warn_of_faults(roster, rules)
   warn_of_stale_offers(roster)
 
@@ -97,7 +105,7 @@ fn print_trades(trades: [Trade]) {
 }
 
 fn plan_trades(rules: Rules, roster_file: cli.File, options: PlanOptions) -> u8 {
-  roster = load_roster(roster_file, rules)
+  roster = load_roster(roster_file, rules, options.now?.moment())
   warn_of_faults(roster, rules)
   warn_of_stale_offers(roster)
 

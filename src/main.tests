@@ -573,6 +573,71 @@ test "a printed plan applies, however odd its names are" with scenarios {
   expect_plan_applies_for(each("#1 O'Neil", "#1", " Ann", "--", "-a", `"A\n" $'x'`, "\u{feff}Änn"))
 }
 
+const tuesday = "--now 2027-02-02T09:00:00-05:00"
+const wednesday = "--now 2027-02-03T08:00:00-05:00"
+const next_month = "--now 2027-03-01T00:00:00Z"
+
+test "list leaves out a shift from the instant that it starts" with scenarios {
+  with_example(() => {
+    for now in ["2027-02-01T06:59:59-05:00", "2027-02-01T11:59:59Z"] {
+      expect run_command("list squad roster --now {now}")
+        == CommandResult { stdout: "{drivers_swap}{circle}" }
+    }
+
+    for now in ["2027-02-01T07:00:00-05:00", "2027-02-01T12:00:00Z"] {
+      expect run_command("list squad roster --now {now}") == CommandResult { stdout: drivers_swap }
+    }
+
+    expect run_command("list squad roster {wednesday}")
+      == CommandResult { stdout: "No trade of up to 4 people is possible.\n" }
+  })
+}
+
+test "--top counts only the trades that are still to come" with scenarios {
+  with_example(() => {
+    write_file("roster", bob_accepts_monday)
+    expect listed_trades().size == 4
+    expect run_command("list squad roster --top 1 {tuesday}")
+      == CommandResult { stdout: drivers_swap }
+  })
+}
+
+const tuesday_plan =
+  "{drivers_swap}# Bob keeps wed-day\n# Cy keeps fri-day\n# Offers served: 2 of 4\n"
+
+test "plan names and counts only the offers of shifts that are still to come" with scenarios {
+  with_example(() => {
+    expect run_command("plan squad roster {tuesday}") == CommandResult { stdout: tuesday_plan }
+    expect run_command("plan squad roster {wednesday}") == CommandResult {
+      stdout: "# Cy keeps fri-day\n# Dee keeps fri-night\n# Offers served: 0 of 2\n",
+    }
+
+    expect run_command("plan squad roster {next_month}")
+      == CommandResult { stdout: "# Offers served: 0 of 0\n" }
+  })
+}
+
+test "the warnings cover shifts that have started" with scenarios {
+  with_example(() => {
+    write_file("roster", example_with([jan_day, jan_night], extra_offers))
+    expect run_command("{each("list", "plan")} squad roster {next_month}").stderr
+      == "swaps: warning: the roster has 2 faults; see `swaps check`\n" + stale_warnings.join("")
+  })
+}
+
+test "a time that the roster wouldn't take exits with 2" with scenarios {
+  with_example(() => {
+    for command in ["list squad roster", "plan squad roster"] {
+      for now in ["2027-02-02", "2027-02-02T09:00:00", "tomorrow", "+002027-02-02T09:00:00Z", ""] {
+        ran = run_command("{command} --now {now}")
+        expect ran.exit_code == 2 and ran.stdout == "" and read_file("roster") == example_roster
+      }
+    }
+
+    expect run_command("check squad roster {tuesday}").exit_code == 2
+  })
+}
+
 fn words_for(offers: [Offer]) -> Text {
   offers.map(offer => "{offer.person} {offer.gives}").join(" ")
 }

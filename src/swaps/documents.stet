@@ -81,11 +81,14 @@ pub fn read_rules(source: Str) -> Rules fails Invalid {
   rules
 }
 
-pub fn read_roster(source: Str, rules: Rules) -> Roster fails Invalid {
+// `now` isn't part of the document, and only becomes the roster's.
+pub fn read_roster(source: Str, rules: Rules, now: Moment? = none) -> Roster fails Invalid {
   claim succeeds == (decode<RosterDocument>(source) returns document and document.is_valid(rules))
-  claim if succeeds { decode<RosterDocument>(source).describes(result, rules) }
+  claim if succeeds {
+    decode<RosterDocument>(source).describes(result, rules) and result.now == now
+  }
 
-  decode<RosterDocument>(source).roster(rules)
+  decode<RosterDocument>(source).roster(rules, now)
 }
 
 // Returns the roster document as it is after the trade.
@@ -175,9 +178,9 @@ fn RosterDocument.text(self) -> Text {
   text
 }
 
-fn RosterDocument.roster(self, rules: Rules) -> Roster fails Invalid {
+fn RosterDocument.roster(self, rules: Rules, now: Moment?) -> Roster fails Invalid {
   claim succeeds == @is_valid(rules)
-  claim if succeeds { @describes(result, rules) }
+  claim if succeeds { @describes(result, rules) and result.now == now }
 
   var shifts = Map<Text, Shift>(), offers = Map<Seat, Set<Text>>()
   for at, entry in @shifts {
@@ -211,7 +214,7 @@ fn RosterDocument.roster(self, rules: Rules) -> Roster fails Invalid {
     offers[entry.seat()] = Set.of(entry.accepts)
   }
 
-  Roster { shifts, offers }
+  Roster { shifts, offers, now }
 }
 
 fn ShiftEntry.shift(self, rules: Rules) -> Shift fails Invalid {
