@@ -20,9 +20,9 @@ type Command =
   // choose the trades that serve most offers
   | plan(squad: cli.File, roster: cli.File, PlanOptions)
   // make a trade, named as list prints it
-  | apply(squad: cli.File, roster: cli.File, trade: List<Text>)
+  | apply(squad: cli.File, roster: cli.File, trade: List<Text>, ApplyOptions)
   // make all the trades in a file, or none
-  | apply_plan(squad: cli.File, roster: cli.File, plan: cli.File)
+  | apply_plan(squad: cli.File, roster: cli.File, plan: cli.File, ApplyOptions)
 
 data ListOptions {
   max_people: search.CircleSize = search.default_max_people,  // the longest circle to search for
@@ -36,6 +36,10 @@ data PlanOptions {
   now: Time?,  // leave out the shifts that have started by then
 }
 
+data ApplyOptions {
+  now: Time?,  // refuse to trade a shift that has started by then
+}
+
 type Top = Int where 1 <= it < Int.max_value()  // The search is asked for one more.
 
 // This reads just what the roster's times do. A Moment would also take years such as +002027.
@@ -44,6 +48,7 @@ type Time = time.Timestamp
 Command is cli.Cli
 ListOptions is cli.Cli { now as "--now TIME" }
 PlanOptions is cli.Cli { now as "--now TIME" }
+ApplyOptions is cli.Cli { now as "--now TIME" }
 
 // A file that can't be read, understood or saved, or a command line that makes no sense.
 type Unusable { message: Text }
@@ -123,13 +128,13 @@ fn plan_trades(rules: Rules, roster_file: cli.File, options: PlanOptions) -> u8 
   0
 }
 
-fn apply_plan_file(rules: Rules, roster_file: cli.File, plan_file: cli.File) -> u8 {
+fn apply_plan_file(rules: Rules, roster_file: cli.File, plan_file: cli.File, now: Moment?) -> u8 {
   source = read(plan_file)
   plan = wording.read_plan(source) catch e {
     fail mistake_in(plan_file, "line {e.line_number}: {wording.trade_usage}")
   }
 
-  if not plan.trades.is_empty() { return apply_plan(rules, roster_file, plan, "plan") }
+  if not plan.trades.is_empty() { return apply_plan(rules, roster_file, plan, now, "plan") }
 
   _ = load_roster(roster_file, rules)
   Console.print("Nothing to apply.")
@@ -137,10 +142,10 @@ fn apply_plan_file(rules: Rules, roster_file: cli.File, plan_file: cli.File) -> 
 }
 
 // `noun` is what a refusal calls the plan.
-fn apply_plan(rules: Rules, roster_file: cli.File, plan: Plan, noun: Str) -> u8 {
+fn apply_plan(rules: Rules, roster_file: cli.File, plan: Plan, now: Moment?, noun: Str) -> u8 {
   claim before Console.print(_) { save_plan returned _ }
 
-  save_plan(rules, roster_file, plan) catch e {
+  save_plan(rules, roster_file, plan, now) catch e {
     match e {
       Refusal(reason) => return report(1, "{noun} refused: {wording.refusal(reason)}")
       documents.Invalid(mistake) => fail mistake_in(roster_file, mistake.reason)
@@ -153,29 +158,29 @@ fn apply_plan(rules: Rules, roster_file: cli.File, plan: Plan, noun: Str) -> u8 
 }
 
 // The plan is checked inside the update, so that another run can't spoil it before it's saved.
-fn save_plan(rules: Rules, roster_file: cli.File, plan: Plan) {
+fn save_plan(rules: Rules, roster_file: cli.File, plan: Plan, now: Moment?) {
   claim never uses files except [io.update]
   claim io.update.calls.size <= 1
   claim if succeeds { io.update returned _ }
 
   path = roster_file.path()
   io.update(path, contents => {
-    // What's saved is what the library makes of this plan and the file's contents.
+    // What's saved is what the library makes of this plan, the time and the file's contents.
     claim if succeeds {
       contents is some(found)
         and found.utf8() is some(text)
-        and result == documents.apply_plan(text, rules, plan).bytes
+        and result == documents.apply_plan(text, rules, plan, now).bytes
     }
 
     bytes = contents else fail io.error(path, :missing)
     source = bytes.utf8() else fail io.error(path, :not_utf8)
-    documents.apply_plan(source, rules, plan).into_bytes()
+    documents.apply_plan(source, rules, plan, now).into_bytes()
   })
 }
 
-fn apply_trade(rules: Rules, roster_file: cli.File, words: [Text]) -> u8 {
+fn apply_trade(rules: Rules, roster_file: cli.File, words: [Text], now: Moment?) -> u8 {
   trade = wording.read_trade(words) else fail Unusable { message: wording.trade_usage }
-  apply_plan(rules, roster_file, Plan { trades: [trade] }, "trade")
+  apply_plan(rules, roster_file, Plan { trades: [trade] }, now, "trade")
 }
 
 fn warn_of_faults(roster: Roster, rules: Rules) {
@@ -194,16 +199,18 @@ fn warn_of_stale_offers(roster: Roster) {
 }
 
 fn run(command: Command) -> u8 fails Unusable {
-  claim if command is not (:apply(_, _, _) | :apply_plan(_, _, _)) { save_plan never called }
+  claim if command is not (:apply(_, _, _, _) | :apply_plan(_, _, _, _)) { save_plan never called }
   claim save_plan.calls.size <= 1
-  claim before save_plan(_, _, plan) { not plan.trades.is_empty() }
+  claim before save_plan(_, _, plan, _) { not plan.trades.is_empty() }
 
   match command {
     :check(squad, roster) => check_roster(load_rules(squad), roster)
     :list(squad, roster, options) => list_trades(load_rules(squad), roster, options)
     :plan(squad, roster, options) => plan_trades(load_rules(squad), roster, options)
-    :apply(squad, roster, words) => apply_trade(load_rules(squad), roster, words)
-    :apply_plan(squad, roster, plan) => apply_plan_file(load_rules(squad), roster, plan)
+    :apply(squad, roster, words, options) =>
+      apply_trade(load_rules(squad), roster, words, options.now?.moment())
+    :apply_plan(squad, roster, plan, options) =>
+      apply_plan_file(load_rules(squad), roster, plan, options.now?.moment())
   }
 }
 

@@ -340,10 +340,10 @@ fn saved_crews() -> List<Text> {
 }
 
 // Unless the plan is applied, this also checks that the roster is as it was.
-fn apply_lines(plan: Str) -> CommandResult {
+fn apply_lines(plan: Str, options: Str = "") -> CommandResult {
   before = read_file("roster")
   write_file("plan", plan)
-  applied = run_command("apply-plan squad roster plan")
+  applied = run_command("apply-plan squad roster plan {options}")
   if not applied.stdout.starts_with("Applied:") { expect read_file("roster") == before }
   applied
 }
@@ -617,6 +617,45 @@ test "plan names and counts only the offers of shifts that are still to come" wi
   })
 }
 
+test "apply refuses a trade that has a started shift, wherever it is in the circle" with scenarios {
+  with_example(() => {
+    words = each("Ann mon-day Bob wed-day Cy fri-day", "Bob wed-day Cy fri-day Ann mon-day")
+    expect run_command("apply squad roster {words} {tuesday}")
+      == refused("mon-day has already started")
+    expect run_command("{apply_swap} {wednesday}") == refused("wed-day has already started")
+    expect read_file("roster") == example_roster
+    expect run_command("apply squad roster {words}").exit_code == 0
+  })
+}
+
+test "apply-plan refuses the whole of a plan that has a started shift" with scenarios {
+  with_example(() => {
+    expect apply_lines(example_plan, tuesday) == plan_refused("mon-day has already started")
+    expect apply_lines("# Offers served: 0 of 0\n", next_month)
+      == CommandResult { stdout: "Nothing to apply.\n" }
+    expect apply_lines(example_plan, "--now 2027-01-31T09:00:00-05:00") == applied(example_plan)
+    expect saved_crews()
+      == ["mon-day Dee Cy Fay", "wed-day Dee Ann Eli", "fri-day Eli Bob", "fri-night Gus Fay"]
+  })
+}
+
+test "the time isn't saved, and removes nothing from the roster" with scenarios {
+  with_example(() => {
+    expect run_command(apply_swap).exit_code == 0
+    without_time = read_file("roster")
+
+    write_file("roster", example_roster)
+    expect run_command("{apply_swap} {tuesday}") == applied(drivers_swap)
+    expect read_file("roster") == without_time
+
+    write_file("roster", example_roster)
+    expect apply_lines(tuesday_plan, tuesday) == applied(drivers_swap)
+    expect read_file("roster") == without_time
+    expect saved_offers() == ["Ann mon-day", "Bob wed-day", "Cy fri-day", "Fay mon-day"]
+    expect run_command("list squad roster").stdout == circle
+  })
+}
+
 test "the warnings cover shifts that have started" with scenarios {
   with_example(() => {
     write_file("roster", example_with([jan_day, jan_night], extra_offers))
@@ -627,7 +666,13 @@ test "the warnings cover shifts that have started" with scenarios {
 
 test "a time that the roster wouldn't take exits with 2" with scenarios {
   with_example(() => {
-    for command in ["list squad roster", "plan squad roster"] {
+    write_file("plan", example_plan)
+    for command in [
+      "list squad roster",
+      "plan squad roster",
+      apply_swap,
+      "apply-plan squad roster plan",
+    ] {
       for now in ["2027-02-02", "2027-02-02T09:00:00", "tomorrow", "+002027-02-02T09:00:00Z", ""] {
         ran = run_command("{command} --now {now}")
         expect ran.exit_code == 2 and ran.stdout == "" and read_file("roster") == example_roster
@@ -684,22 +729,22 @@ fn expect_listing_of(world: World) -> List<List<Offer>> {
     expected.add("There are more trades. Use --top or --all to see them.\n")
   }
 
-  listed = run_command("list squad roster")
+  listed = run_command("list squad roster {world.now_option()}")
   expect listed.exit_code == 0 and listed.stdout == expected
   expect listed.stderr == fault_warning_for(world) + stale_warnings_for(world)
   best
 }
 
 // Every trade that's listed is tried in turn, so that many have been spoiled by then.
-fn compare_commands_with_model(seed: u64) {
-  var world = World(seed)
+fn compare_commands_with_model(drawn: World) {
+  var world = copy drawn
   with_example(() => {
     write_file("squad", world.squad_json())
     write_file("roster", world.roster_json())
     expect_faults_of(world)
     for offers in reverse expect_listing_of(world) {
       saved = read_file("roster")
-      applied = run_command("apply squad roster {words_for(offers)}")
+      applied = run_command("apply squad roster {words_for(offers)} {world.now_option()}")
       if world.after(offers) is some(next) {
         world = next
         expect applied == CommandResult { stdout: "Applied:\n{moves_for(offers)}" }
@@ -715,13 +760,13 @@ fn compare_commands_with_model(seed: u64) {
 }
 
 test "the commands, and the file they save, agree with the model" (seed: u64) with scenarios {
-  compare_commands_with_model(seed)
+  compare_commands_with_model(each(World(seed), World.under_way(seed)))
 }
 
 test "the plan that's printed, and the file that applying it saves, agree with the model" (
   seed: u64,
 ) with scenarios {
-  world = World(seed)
+  world = each(World(seed), World.under_way(seed))
   best = world.best_plan(4)
   var expected = best.map(offers => "{words_for(offers)}\n{moves_for(offers)}").join("")
   for offer in world.live_offers() {
@@ -734,14 +779,14 @@ test "the plan that's printed, and the file that applying it saves, agree with t
   with_example(() => {
     write_file("squad", world.squad_json())
     write_file("roster", world.roster_json())
-    expect run_command("plan squad roster") == CommandResult {
+    expect run_command("plan squad roster {world.now_option()}") == CommandResult {
       stdout: expected,
       stderr: fault_warning_for(world) + stale_warnings_for(world),
     }
 
     if best.is_empty() { return }
 
-    expect apply_lines(expected) == applied(expected)
+    expect apply_lines(expected, world.now_option()) == applied(expected)
     expect read_file("roster")
       == world.after_plan(best).map(next => json.pretty(next.roster_json()) + "\n")
   })
@@ -752,7 +797,7 @@ test "they agree on a roster that has more trades than list shows" with scenario
       .filled_by(1000, seed => u64(seed))
       .first_where(seed => World(seed).circles(4).size > 21)
     else panic("some roster has that many")
-  compare_commands_with_model(crowded)
+  compare_commands_with_model(World(crowded))
 }
 
 test "whatever fails, the roster is the old one or the new one" with scenarios {

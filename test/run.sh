@@ -23,6 +23,13 @@ expect_exit 0 "$PROGRAM" check squad.json roster.json
 expect_exit 0 "$PROGRAM" list squad.json roster.json
 expect_text out 'Ann mon-day Bob wed-day Cy fri-day'
 
+# The time can come from the shell as README.md shows, and may stand before the files.
+expect_exit 0 "$PROGRAM" list squad.json roster.json --now "$(date -u +%Y-%m-%dT%H:%M:%SZ)"
+expect_exit 1 "$PROGRAM" apply --now 2027-02-03T12:00:00Z squad.json roster.json Dee fri-night Gus wed-day
+expect_text err 'wed-day has already started'
+cp roster.json copy.json
+expect_exit 0 "$PROGRAM" apply --now 2027-02-03T11:59:59Z squad.json copy.json Dee fri-night Gus wed-day
+
 # A listed trade can be pasted into a shell, however odd its names are.
 for file in squad.json roster.json; do
   sed "s/Dee/Dée O'Neil/g; s/fri-night/-late \$x/g" $file > odd-$file

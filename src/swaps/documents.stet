@@ -92,18 +92,19 @@ pub fn read_roster(source: Str, rules: Rules, now: Moment? = none) -> Roster fai
 }
 
 // Returns the roster document as it is after the trade.
-pub fn apply_trade(source: Str, rules: Rules, trade: Trade) -> Text fails Invalid | Refusal {
+pub fn apply_trade(source: Str, rules: Rules, trade: Trade, now: Moment? = none) -> Text
+    fails Invalid | Refusal {
   claim succeeds
-    == (read_roster(source, rules) returns before and trade.is_allowed(before, rules.squad))
+    == (read_roster(source, rules, now) returns before and trade.is_allowed(before, rules.squad))
   claim if fails Refusal(refusal) {
-    trade.deserves(read_roster(source, rules), rules.squad, refusal)
+    trade.deserves(read_roster(source, rules, now), rules.squad, refusal)
   }
 
   // The text can be read again, and what's read is the traded roster.
   claim if succeeds { (read_roster(result, rules) never fails _) }
   claim if succeeds and read_roster(result, rules) returns after {
-    trade.leads_to(read_roster(source, rules), after)
-      and trade.keeps_other_offers(read_roster(source, rules), after)
+    trade.leads_to(read_roster(source, rules, now), after)
+      and trade.keeps_other_offers(read_roster(source, rules, now), after)
   }
 
   // Nothing else changes, not even the order of a list or the way that a time was written.
@@ -118,22 +119,23 @@ pub fn apply_trade(source: Str, rules: Rules, trade: Trade) -> Text fails Invali
     one_trade_is_that_trade(plan, trade, before, after, rules.squad)
   }
 
-  apply_plan(source, rules, plan)
+  apply_plan(source, rules, plan, now)
 }
 
 // Returns the roster document as it is after the plan.
-pub fn apply_plan(source: Str, rules: Rules, plan: Plan) -> Text fails Invalid | Refusal {
+pub fn apply_plan(source: Str, rules: Rules, plan: Plan, now: Moment? = none) -> Text
+    fails Invalid | Refusal {
   claim succeeds
-    == (read_roster(source, rules) returns before and plan.is_allowed(before, rules.squad))
+    == (read_roster(source, rules, now) returns before and plan.is_allowed(before, rules.squad))
   claim if fails Refusal(refusal) {
-    plan.deserves(read_roster(source, rules), rules.squad, refusal)
+    plan.deserves(read_roster(source, rules, now), rules.squad, refusal)
   }
 
   // The text can be read again, and what's read is the traded roster.
   claim if succeeds { (read_roster(result, rules) never fails _) }
   claim if succeeds and read_roster(result, rules) returns after {
-    plan.leads_to(read_roster(source, rules), after)
-      and plan.keeps_other_offers(read_roster(source, rules), after)
+    plan.leads_to(read_roster(source, rules, now), after)
+      and plan.keeps_other_offers(read_roster(source, rules, now), after)
   }
 
   // Nothing else changes, not even the order of a list or the way that a time was written.
@@ -141,7 +143,7 @@ pub fn apply_plan(source: Str, rules: Rules, plan: Plan) -> Text fails Invalid |
     decode<RosterDocument>(source).becomes(saved, plan)
   }
 
-  var roster = read_roster(source, rules)
+  var roster = read_roster(source, rules, now)
   spec before = roster
   plan.apply(edit roster, rules.squad)
 

@@ -34,6 +34,19 @@ test "a trade changes only the crews and the offers" {
   expect decode<RosterDocument>(saved) == expected
 }
 
+test "a trade is refused if one of its shifts has started by the time given" {
+  rules = read_rules(example_squad)
+  swap = trade_of("Dee fri-night Gus wed-day")
+  expect apply_trade(example_roster, rules, swap, time.parse("2027-02-03T11:59:59Z"))
+    == apply_trade(example_roster, rules, swap)
+  expect apply_trade(
+    example_roster,
+    rules,
+    swap,
+    time.parse("2027-02-03T12:00:00Z"),
+  ) fails Refusal.already_started("wed-day")
+}
+
 fn expect_trade_is_saved_for(name: Str) {
   rules = read_rules(example_squad.replace(`"Dee"`, json.quote(name)))
   source = example_roster.replace(`"Dee"`, json.quote(name))

@@ -285,9 +285,17 @@ fn json_lists(lists: [List<Int>]) -> Text {
 }
 
 // Each hour is written in one of four time zones.
-fn json_time(hour: Int) -> Text {
-  (offset, zone) = [(0h, "Z"), (-5h, "-05:00"), (5h + 30m, "+05:30"), (0h, ".000+00:00")][hour % 4]
-  "\"{time.format(Moment.epoch() + 1h * hour + offset)[..19]}{zone}\""
+fn json_time(hour: Int) -> Text { "\"{time_text(hour, hour % 4)}\"" }
+
+fn time_text(hour: Int, zone_number: Int) -> Text {
+  (offset, zone) =
+    [(0h, "Z"), (-5h, "-05:00"), (5h + 30m, "+05:30"), (0h, ".000+00:00")][zone_number]
+  "{time.format(Moment.epoch() + 1h * hour + offset)[..19]}{zone}"
+}
+
+// Its zone isn't the one that the roster would write that hour in.
+pub fn World.now_option(self) -> Text {
+  @now.map(hour => "--now {time_text(hour, (hour + 1) % 4)}") else ""
 }
 
 // Each shift has a mix of its own, with the same name.
