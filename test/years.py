@@ -120,12 +120,12 @@ def shuffle_offers(squad, roster):
     random.Random(1).shuffle(roster["offers"])
 
 
-def list_trades(teams, wishes, *changes):
+def list_trades(teams, wishes, *changes, options=()):
     print(teams, "teams want", *wishes, *[change.__name__ for change in changes], end=": ", flush=True)
     squad, roster = make_year(teams, wishes)
     for change in changes:
         change(squad, roster)
 
-    lines, seconds = run("list", squad, roster, LIMIT)
+    lines, seconds = run("list", squad, roster, LIMIT, options)
     print(f"{seconds:.1f} s of {LIMIT}")
     return [line for line in lines if not line.startswith((" ", "There", "No trade"))]

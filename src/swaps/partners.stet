@@ -81,7 +81,8 @@ fn fits_circle_of_four(id: Text, roster: Roster, squad: Squad) -> Bool {
     if is_figure_eight(trade, id, roster, squad) { result }
   }
 
-  roster.shifts.keys().any(other => can_exchange_two(id, other, roster, squad))
+  roster.shifts.keys()
+      .any(other => not roster.has_started(other) and can_exchange_two(id, other, roster, squad))
     or can_make_two_swaps(id, roster, squad)
 }
 
@@ -176,7 +177,8 @@ fn swap_partners(seat: Seat, roster: Roster, squad: Squad) -> List<Text> {
       continue
     }
 
-    if keeps_mix(other.shift, [other.volunteer], [seat.volunteer], roster, squad) {
+    if not roster.has_started(other.shift)
+        and keeps_mix(other.shift, [other.volunteer], [seat.volunteer], roster, squad) {
       names.add(other.volunteer)
     }
   }
@@ -299,7 +301,9 @@ fn candidates(taken: Seat, roster: Roster) -> List<Text> {
   }
 
   claim every seat, accepted in roster.offers {
-    if seat.volunteer != taken.volunteer and accepted.has(taken.shift) {
+    if seat.volunteer != taken.volunteer
+        and accepted.has(taken.shift)
+        and not roster.has_started(seat.shift) {
       result.has(seat.volunteer)
     }
   }
@@ -307,10 +311,14 @@ fn candidates(taken: Seat, roster: Roster) -> List<Text> {
   var names = Set.of(roster.shifts[taken.shift].crew)
   for seat, accepted in roster.offers {
     invariant every done, wanted in roster.offers {
-      if wanted.has(taken.shift) { _rest.has(done) or names.has(done.volunteer) }
+      if wanted.has(taken.shift) and not roster.has_started(done.shift) {
+        _rest.has(done) or names.has(done.volunteer)
+      }
     }
 
-    if accepted.has(taken.shift) { names.add(seat.volunteer) }
+    if accepted.has(taken.shift) and not roster.has_started(seat.shift) {
+      names.add(seat.volunteer)
+    }
   }
 
   names.keys().filter(name => name != taken.volunteer)

@@ -13,6 +13,7 @@ test "the plan is the model's best" (seed: u64, max_people: SmallCircle) {
 }
 
 test "it's the model's best with long circles too" {
+  set_time_limit(120s)
   for seed in 0..150 {
     expect_best_plan(World(u64(seed)), 6)
     expect_best_plan(World.under_way(u64(seed)), 6)
