@@ -203,6 +203,12 @@ fn run(command: Command) -> u8 fails Unusable {
   claim save_plan.calls.size <= 1
   claim before save_plan(_, _, plan, _) { not plan.trades.is_empty() }
 
+  // What's saved is judged at the time that was given.
+  claim before save_plan(_, _, _, now) {
+    command is (:apply(_, _, _, options) | :apply_plan(_, _, _, options))
+      and now == options.now?.moment()
+  }
+
   match command {
     :check(squad, roster) => check_roster(load_rules(squad), roster)
     :list(squad, roster, options) => list_trades(load_rules(squad), roster, options)

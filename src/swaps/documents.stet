@@ -105,6 +105,7 @@ pub fn apply_trade(source: Str, rules: Rules, trade: Trade, now: Moment? = none)
   claim if succeeds and read_roster(result, rules) returns after {
     trade.leads_to(read_roster(source, rules, now), after)
       and trade.keeps_other_offers(read_roster(source, rules, now), after)
+      and after.keeps_started_crews(read_roster(source, rules, now))
   }
 
   // Nothing else changes, not even the order of a list or the way that a time was written.
@@ -136,6 +137,7 @@ pub fn apply_plan(source: Str, rules: Rules, plan: Plan, now: Moment? = none) ->
   claim if succeeds and read_roster(result, rules) returns after {
     plan.leads_to(read_roster(source, rules, now), after)
       and plan.keeps_other_offers(read_roster(source, rules, now), after)
+      and after.keeps_started_crews(read_roster(source, rules, now))
   }
 
   // Nothing else changes, not even the order of a list or the way that a time was written.

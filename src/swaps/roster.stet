@@ -57,6 +57,15 @@ pub spec fn Roster.offers_no_new_seat(self, earlier: Roster) -> Bool {
   }
 }
 
+// Nobody has left or joined a shift that began at or before the earlier roster's time.
+pub spec fn Roster.keeps_started_crews(self, earlier: Roster) -> Bool {
+  every id, was in earlier.shifts {
+    if earlier.now is some(now) and was.hours.start <= now {
+      @shifts.get(id) is some(shift) and shift.crew == was.crew
+    }
+  }
+}
+
 // Of any two shifts that the volunteer works, one starts a full rest after the other ends.
 pub spec fn Roster.is_rested(self, squad: Squad, volunteer: Text) -> Bool {
   every id, shift in @shifts {

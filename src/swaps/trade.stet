@@ -295,6 +295,9 @@ pub fn Trade.apply(self, edit roster: Roster, squad: Squad) fails Refusal {
   // Whatever the trade, nobody finds a shift that they've just taken on offer in their name.
   claim roster.offers_no_new_seat(old roster)
 
+  // Whatever the trade, nobody gives up or takes a shift that has started.
+  claim roster.keeps_started_crews(old roster) and roster.now == (old roster).now
+
   if @refusal(roster, squad) is some(refusal) { fail refusal }
 
   for id, edit shift in roster.shifts {
