@@ -26,6 +26,7 @@ Build it with `stet build -o tmp/swaps`, and try it on a copy of the example:
 - `apply` takes a trade's first line from `list`. It checks the trade again, moves everyone, and removes the offers that were used. It also removes any offer that one of them had of the shift that they take.
 - `check` reports every short rest and missing mix.
 - `plan` chooses listed trades that can all be made together, and `apply-plan` makes them. See [Plans](#plans).
+- `--now TIME` keeps all of those but `check` away from [shifts that have started](#shifts-that-have-started).
 
 An offer is stale if its volunteer isn't on its shift, and no trade uses it. `check`, `list` and `plan` warn of each on standard error, as in `swaps: warning: Gus offers fri-night but isn't on it`. It isn't a fault, and doesn't change the exit code. If the coordinator puts that volunteer back on the shift by hand, their offer counts again.
 
@@ -52,7 +53,7 @@ The exit code is 1 for a refused trade or plan, or a failed check, and 2 for a b
       Bob gives up wed-day and takes fri-day
       Cy gives up fri-day and takes mon-day
 
-`plan` changes nothing. It chooses from the trades that `list --all` shows for the same `--max-people`. Of two plans, the better serves more offers, or else the oldest offer that only one of them serves, or else has the first-listed trade that only one of them has. Stale offers aren't named or counted.
+`plan` changes nothing. It chooses from the trades that `list --all` shows for the same `--max-people` and `--now`. Of two plans, the better serves more offers, or else the oldest offer that only one of them serves, or else has the first-listed trade that only one of them has. Stale offers aren't named or counted.
 
 `apply-plan` makes all of a file's trades, or none. You can delete or add trades first. Blank lines, indented lines and those that start with `#` are ignored, and each other line names a trade as `list` prints it. Every move has to be agreed on the current roster, and nobody can give up or take the same shift twice. Rest and mix are judged on the roster that the whole plan leaves, so deleting one trade can spoil the rest.
 
@@ -66,6 +67,29 @@ The search stops after a fixed amount of work, and then ends with `# The search 
 | Five such years | is cut short | about 15 s |
 
 Beyond that there's no limit on the time, since going down the list once is never cut short. It grows with the square of the number of offers. Each person beyond four in `--max-people` can multiply it, as for `list`: that year still takes seconds with 12, and minutes or more with 60. The search holds a few hundred thousand trades, so on a roster with more it's always cut short.
+
+## Shifts that have started
+
+The command never reads the clock, so an old offer stays in play unless you give it the time. From a shell:
+
+    $ tmp/swaps list example/squad.json tmp/roster.json --now "$(date -u +%Y-%m-%dT%H:%M:%SZ)"
+
+TIME is written as in the roster, with an offset. A shift has started if its start is at or before that instant, and then nobody gives it up or takes it:
+
+    $ cp example/roster.json tmp/
+    $ tmp/swaps plan example/squad.json tmp/roster.json --now 2027-02-02T09:00:00-05:00
+    Dee fri-night Gus wed-day
+      Dee gives up fri-night and takes wed-day
+      Gus gives up wed-day and takes fri-night
+    # Bob keeps wed-day
+    # Cy keeps fri-day
+    # Offers served: 2 of 4
+    $ tmp/swaps apply example/squad.json tmp/roster.json --now 2027-02-02T09:00:00-05:00 Ann mon-day Bob wed-day Cy fri-day
+    swaps: trade refused: mon-day has already started
+
+- `list` and `plan` find their trades among the shifts still to come, and `--top` counts only those. `plan` doesn't name or count an offer of a started shift.
+- `apply` and `apply-plan` refuse a trade or a plan that has a started shift. A printed plan doesn't hold the time, so give them `--now` too. If a trade's line begins with `--`, put the option before it.
+- The time isn't saved, and removes nothing from the roster. A started shift still counts for rest, and the warnings still cover it.
 
 ## The files
 
@@ -97,6 +121,8 @@ You can also build a `Squad`, a `Roster` and a `Trade` directly. `trade.refusal(
 
 For plans, `planner.best_plan(roster, squad)` gives a `plan`, and says in `is_best` whether the search finished. Its `effort` sets the amount of work. A `Plan` is a list of `trades`, with `refusal` and `apply` as for a trade, and `served_count()` and `unserved_offers(roster)`. `documents.apply_plan` applies one to a roster's text.
 
+To leave out the shifts that have started, set the roster's `now` to a `Moment`, or pass one as `now:` to `documents.read_roster`, `apply_trade` or `apply_plan`. Every search and verdict on that roster then goes by it, and a trade that's too late is refused with `:already_started(shift)`.
+
 ## What's proved, and what's tested
 
 The proofs cover every call that returns.
@@ -104,15 +130,19 @@ The proofs cover every call that returns.
 Proved of a trade:
 - A crew passes for a mix exactly if each position can have a qualified person of its own.
 - Nobody has a short rest afterward that they didn't have before, between the same two shifts, and every shift that had its mix keeps it.
-- A trade is accepted exactly if everyone in it gives up a shift that they work and offered, for a new one that they accept, and the roster it leaves has no new short rest and has those shifts staffed. So an old short rest never stops a trade.
+- A trade is accepted exactly if everyone in it gives up a shift that they work and offered, for a new one that they accept, none of those shifts has started, and the roster it leaves has no new short rest and has those shifts staffed. So an old short rest never stops a trade.
 - An accepted trade moves all of its people and nobody else, and removes just the offers it used and those that its people had of the shifts they take. So nobody is left offering a shift that they've just taken. A refused trade leaves the roster as it was.
 - The reason for a refusal is true, and is about one of that trade's moves or shifts. If it's a short rest, it's one that the trade would add.
 
 Proved of a plan:
-- A plan is accepted exactly if each move is agreed on the current roster, nobody gives up or takes a shift twice, and the roster it leaves has no new short rest and has the mix of every shift that it touches.
+- A plan is accepted exactly if each move is agreed on the current roster, nobody gives up or takes a shift twice or one that has started, and the roster it leaves has no new short rest and has the mix of every shift that it touches.
 - An accepted plan moves all of its people and nobody else, and removes just the offers that its trades would. Nobody is left offering a shift that they've just taken. A refused plan leaves the roster as it was, and the reason is true.
 - The order of its trades changes neither the verdict nor the crews and offers that it leaves. A plan of one trade has that trade's verdict and effect.
-- The offers that it's said to leave unserved are exactly those that it doesn't use and that aren't stale.
+- The offers that it's said to leave unserved are exactly those that it doesn't use, that aren't stale and whose shift hasn't started.
+
+Proved of a roster that has a time:
+- No trade or plan changes the crew of a shift whose start is at or before that time, either in the roster or in the text that's saved.
+- `apply` and `apply-plan` judge what they save by the `--now` that was parsed from their command line.
 
 Proved of the search and the check:
 - Every trade that's found would be accepted, has no more people than were asked for, and is listed once.
@@ -131,11 +161,11 @@ Checked on every call of `best_plan`: that the plan it returns would be accepted
 Checked on every save: that the new text has no half of a surrogate pair, which the proof that it reads back needs, and which the JSON library doesn't promise. If it had one, the command would stop before saving. The proofs also assume the claims of Stet's own libraries, such as those for JSON and times.
 
 Only tested:
-- The small lookups that the claims share with the code: who works a shift, who holds a qualification, what counts as a circle, and who moves where in one. A brute-force model checks them, along with the order of stale offers and of trades that tie, and that no fault is named twice.
+- The small lookups that the claims share with the code: who works a shift, who holds a qualification, that a later shift doesn't count as started, what counts as a circle, and who moves where in one. A brute-force model checks them, along with the order of stale offers and of trades that tie, and that no fault is named twice.
 - That a plan has only listed trades, in the order of the list, that it's the best unless it says otherwise, and that one that's cut short serves as many as going down the list. The model tries every plan on small rosters, and test/plans.py does on ordinary months.
-- How the commands read their arguments and a plan's file, pass them to the library and print its answers. The model is run against all five commands, and against the files that they save. That a printed plan reads back is tested with odd names too.
+- How the commands read their arguments and a plan's file, pass them to the library and print its answers. The model is run against all five commands, with and without `--now` where they take it, and against the files that they save. That a printed plan reads back is tested with odd names too.
 - Which squad files are refused, that bad names and unknown fields are refused, and the wording of mistakes and refusals.
 - The saved roster is the old one or the new one after a crash, a power cut or a disk failure, and two commands at once take turns.
 - That the program finishes, and doesn't panic. test/large.py runs a year of 730 shifts with 2,190 offers.
-- How long a listing takes. For that year, the best 20 trades of up to four people take under a second if each offer accepts ten shifts, and a few seconds if each accepts hundreds. test/speed.py, test/old_rests.py and slow/speed.py check a time limit on small and large squads, opposing wishes, old short rests and shifts that lack their mix. Some other roster may take longer.
+- How long a listing takes. For that year, the best 20 trades of up to four people take under a second if each offer accepts ten shifts, and a few seconds if each accepts hundreds. test/speed.py, test/old_rests.py, test/started.py and slow/speed.py check a time limit on small and large squads, opposing wishes, old short rests, started shifts and shifts that lack their mix. Some other roster may take longer.
 - How long a plan takes, and that its search finishes on an ordinary month. test/plans.py checks both on drawn rosters, up to the year above.
