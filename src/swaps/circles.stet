@@ -129,10 +129,12 @@ internal fn Circles.propose(self, edit shortlist: Shortlist) {
 
   volunteers = Set.of(@seats.map(seat => seat.volunteer))
   for size in 2..min(@max_people, volunteers.size) + 1 {
+    // Only smaller circles are listed so far.
     invariant every listed in shortlist.trades {
       listed.seats.size < size and listed.seats.size <= @max_people
     }
 
+    // No smaller circle has been missed.
     invariant every route: List<Int> {
       if @is_route(route) and route.size < size { @is_covered(route, shortlist) }
     }
