@@ -125,19 +125,19 @@ To leave out the shifts that have started, set the roster's `now` to a `Moment`,
 
 ## What's proved, and what's tested
 
-The proofs cover every call that returns.
+The proofs cover every call that returns. A short rest is two of one person's shifts that overlap or are less than `min_rest` apart. No shift counts as started unless you give the time, by `--now` or the roster's `now`.
 
 Proved of a trade:
 - A crew passes for a mix exactly if each position can have a qualified person of its own.
 - Nobody has a short rest afterward that they didn't have before, between the same two shifts, and every shift that had its mix keeps it.
-- A trade is accepted exactly if everyone in it gives up a shift that they work and offered, for a new one that they accept, none of those shifts has started, and the roster it leaves has no new short rest and has those shifts staffed. So an old short rest never stops a trade.
+- A trade is accepted exactly if everyone in it gives up a shift that they work and offered, for a new one that they accept, none of those shifts has started, and the roster it leaves has no new short rest and has the mix of each of those shifts. So an old short rest never stops a trade.
 - An accepted trade moves all of its people and nobody else, and removes just the offers it used and those that its people had of the shifts they take. So nobody is left offering a shift that they've just taken. A refused trade leaves the roster as it was.
 - The reason for a refusal is true, and is about one of that trade's moves or shifts. If it's a short rest, it's one that the trade would add.
 
 Proved of a plan:
-- A plan is accepted exactly if each move is agreed on the current roster, nobody gives up or takes a shift twice or one that has started, and the roster it leaves has no new short rest and has the mix of every shift that it touches.
+- A plan is accepted exactly if each move gives up a shift that its volunteer now works and offers, for a new one that they accept, nobody gives up or takes a shift twice or one that has started, and the roster it leaves has no new short rest and has the mix of every shift that it touches.
 - An accepted plan moves all of its people and nobody else, and removes just the offers that its trades would. Nobody is left offering a shift that they've just taken. A refused plan leaves the roster as it was, and the reason is true.
-- The order of its trades changes neither the verdict nor the crews and offers that it leaves. A plan of one trade has that trade's verdict and effect.
+- The order of its trades changes neither whether it's accepted nor the crews and offers that it leaves, though it may change the reason for a refusal. A plan of one trade is accepted exactly if that trade is, and has the same effect.
 - The offers that it's said to leave unserved are exactly those that it doesn't use, that aren't stale and whose shift hasn't started.
 
 Proved of a roster that has a time:
@@ -146,19 +146,21 @@ Proved of a roster that has a time:
 
 Proved of the search and the check:
 - Every trade that's found would be accepted, has no more people than were asked for, and is listed once.
-- No such trade is missed. If there's a limit, a trade is only left out when the list is full of trades that rank at least as high.
+- No trade of up to that many people is missed, if it would be accepted by itself. Trades that only work together aren't searched for. With a limit such as `--top`, a trade is only left out when the list is full of trades that rank at least as high.
 - Trades with fewer people come first, and then those with the oldest offer.
 - Every short rest and missing mix is among the faults found, and every fault found is real. There are none exactly if everyone is rested and every shift has its mix.
 - The stale offers that are found are exactly those whose volunteer isn't on the shift.
 
 Proved of the files:
-- A squad or a roster that's accepted is read as it was written. A roster that decodes is accepted exactly if its times are valid, each shift ends after it starts, everything it names exists, and no shift, offer or member of a crew is repeated.
+- A squad or a roster that's accepted is read as it was written. A roster that's JSON with the right fields and valid names is accepted exactly if its times are valid, each shift ends after it starts, everything it names exists, and no shift, offer or member of a crew is repeated.
 - Given such a roster, `documents.apply_trade` and `apply_plan` accept every allowed trade or plan, and no other. The text they return reads back as the traded roster. The other offers, the order of every list and the way the times were written stay as they were.
-- Only `apply` and `apply-plan` write, and never for a plan without trades. A run makes at most one update, which saves `apply_plan`'s text for the contents it found, and it prints "Applied" only after that has succeeded.
+- Only `apply` and `apply-plan` write, and never for a plan without trades. A run saves at most once. It saves what `documents.apply_plan` makes of the roster file as it is then, and prints "Applied" only after the save has succeeded.
 
 Checked on every call of `best_plan`: that the plan it returns would be accepted. If it wouldn't, the command would stop before printing it.
 
-Checked on every save: that the new text has no half of a surrogate pair, which the proof that it reads back needs, and which the JSON library doesn't promise. If it had one, the command would stop before saving. The proofs also assume the claims of Stet's own libraries, such as those for JSON and times.
+Checked on every save: that the new text has no broken Unicode escape (half of a surrogate pair), since it couldn't then be read back. If it had one, the command would stop before saving.
+
+The proofs assume the claims of Stet's own libraries, such as those for JSON and times.
 
 Only tested:
 - The small lookups that the claims share with the code: who works a shift, who holds a qualification, that a later shift doesn't count as started, what counts as a circle, and who moves where in one. A brute-force model checks them, along with the order of stale offers and of trades that tie, and that no fault is named twice.
