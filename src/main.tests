@@ -396,6 +396,35 @@ test "a plan that can't be read, or has a line that isn't a trade, exits with 2"
   })
 }
 
+fn indented(line_number: Int) -> CommandResult {
+  unusable("plan: line {line_number}: it's indented; remove the indent, or begin it with #")
+}
+
+test "an indented trade or note stops the whole plan" with scenarios {
+  with_example(() => {
+    for indent in [" ", "\t"] {
+      expect apply_lines(example_plan.replace("Ann mon-day", "{indent}Ann mon-day")) == indented(4)
+    }
+
+    expect apply_lines(example_plan.lines().map(line => "    {line}\n").join("")) == indented(1)
+    expect apply_lines("{example_plan}  Dee agreed by phone\n") == indented(10)
+  })
+}
+
+test "a trade can be commented out, and its moves left in" with scenarios {
+  with_example(() => {
+    expect apply_lines("# {example_plan}   \n  # Dee said no\n") == applied(circle)
+  })
+}
+
+test "a plan's lines may end in CR alone" with scenarios {
+  with_example(() => {
+    plan = "# February\n{example_plan}".replace("\n", each("\r", "\r\n"))
+    expect apply_lines(plan.replace("Ann mon-day", " Ann mon-day")) == indented(5)
+    expect apply_lines(plan) == applied(example_plan)
+  })
+}
+
 const bob_accepts_monday = example_roster.replace(
   `"wed-day", "accepts": ["fri-day"]`,
   `"wed-day", "accepts": ["fri-day", "mon-day"]`,
