@@ -1,5 +1,6 @@
 // These tests run the real main on a simulated machine, which starts with the files in example/.
 import json
+import random
 import server/scenarios {
   CommandResult, check_all_or_nothing, check_concurrent, read_file, run_command, write_file,
 }
@@ -589,10 +590,14 @@ test "plan warns of a stale offer, and doesn't name or count it" with scenarios 
   })
 }
 
+fn rename_ann(name: Str) {
+  write_file("squad", example_squad.replace(`"Ann"`, json.quote(name)))
+  write_file("roster", example_roster.replace(`"Ann"`, json.quote(name)))
+}
+
 fn expect_plan_applies_for(name: Str) {
   with_example(() => {
-    write_file("squad", example_squad.replace(`"Ann"`, json.quote(name)))
-    write_file("roster", example_roster.replace(`"Ann"`, json.quote(name)))
+    rename_ann(name)
     expect apply_lines(run_command("plan squad roster").stdout)
       == applied(example_plan.replace("  Ann", "  {name}"))
   })
@@ -600,6 +605,44 @@ fn expect_plan_applies_for(name: Str) {
 
 test "a printed plan applies, however odd its names are" with scenarios {
   expect_plan_applies_for(each("#1 O'Neil", "#1", " Ann", "--", "-a", `"A\n" $'x'`, "\u{feff}Änn"))
+}
+
+// With two words to a name, a move's line has the form of a trade. With the last name, a trade's
+// line has the form of a move.
+const awkward_names = [
+  "Ann",
+  "#1 O'Neil",
+  " Ann",
+  "-a",
+  "Ann Lee",
+  "Ann gives up tea and takes milk",
+]
+
+test "however a plan is edited, all its trades that aren't commented out are made, or none" (
+  seed: u64,
+) with scenarios {
+  with_example(() => {
+    var rng = random.new(seed), edited = "", wanted = List<Text>()
+    var is_wanted = false, first_indented: Int? = none
+    rename_ann(awkward_names[rng.below(awkward_names.size)])
+    for index, line in run_command("plan squad roster").stdout.lines() {
+      indent = if rng.below(4) == 0 { [" ", "\t", "    ", " \t"][rng.below(4)] } else { "" }
+      mark = if rng.below(4) == 0 { ["#", "# "][rng.below(2)] } else { "" }
+      edited.add("{indent}{mark}{line}{["\n", "\r\n", "\r"][rng.below(3)]}")
+      if line.starts_with(" ") {
+        if is_wanted { wanted.push("{line}\n") }
+      } else {
+        is_wanted = mark == "" and not line.starts_with("#")
+        if is_wanted and indent != "" { first_indented = first_indented else (index + 1) }
+      }
+    }
+
+    expect apply_lines(edited) == match first_indented {
+      some(line_number) => indented(line_number)
+      none if wanted.is_empty() => CommandResult { stdout: "Nothing to apply.\n" }
+      none => applied(wanted.join(""))
+    }
+  })
 }
 
 const tuesday = "--now 2027-02-02T09:00:00-05:00"
