@@ -20,6 +20,7 @@ None.
 14. A printed plan is the best one, unless it says that the search was cut short. Even then it serves as many offers as going down the list and keeping each trade that still fits.
 15. With `--now`, nobody gives up or takes a shift whose start is at or before that instant. Without it, no shift counts as started.
 16. `--now` isn't saved, and removes nothing from the roster file.
+17. If `apply-plan` succeeds, it has made every trade in my file that I didn't comment out.
 
 ## Other rules
 - A gap of exactly the minimum rest is enough.
@@ -40,6 +41,7 @@ None.
 - `apply` and `apply-plan` reformat the roster file, but keep its order and the way its times were written.
 - If the disk fails while `apply` or `apply-plan` saves, the trade or plan may still have been made, in full. Running it again either makes it or is refused.
 - A plan that has the same trade twice is refused. A line that names one volunteer twice isn't a trade.
-- A `#` only starts a comment at the beginning of a plan's line. A line is indented if it begins with a space or a tab.
+- A `#` only starts a comment if it's first on a plan's line, after any indent. A line is indented if it begins with a space or a tab.
+- An indented line that names a trade between the squad's volunteers is refused, even if their names make it read as a move.
 - A plan without trades still needs a squad and a roster that can be read.
 - If a plan has several things wrong with it, the order of its lines may decide which one the refusal names.

@@ -55,7 +55,9 @@ The exit code is 1 for a refused trade or plan, or a failed check, and 2 for a b
 
 `plan` changes nothing. It chooses from the trades that `list --all` shows for the same `--max-people` and `--now`. Of two plans, the better serves more offers, or else the oldest offer that only one of them serves, or else has the first-listed trade that only one of them has. Stale offers aren't named or counted.
 
-`apply-plan` makes all of a file's trades, or none. You can delete or add trades first. Blank lines, indented lines and those that start with `#` are ignored, and each other line names a trade as `list` prints it. Every move has to be agreed on the current roster, and nobody can give up or take the same shift twice. Rest and mix are judged on the roster that the whole plan leaves, so deleting one trade can spoil the rest.
+`apply-plan` makes all of a file's trades, or none. You can delete or add trades first. Every move has to be agreed on the current roster, and nobody can give up or take the same shift twice. Rest and mix are judged on the roster that the whole plan leaves, so deleting one trade can spoil the rest.
+
+Each trade has a line of its own, as `list` prints it, with no indent. Blank lines, those with `#` first after any indent, and indented moves (`… gives up … and takes …`) are ignored. Any other line exits with 2, and nothing is applied. A line ends with LF, CR LF or CR alone. A file that was cut off between two trades can't be told from one whose last trades were deleted, so it's applied as it stands.
 
 The search stops after a fixed amount of work, and then ends with `# The search was cut short, so a better plan may exist.` Such a plan never serves fewer offers than going down the list and keeping each trade that still fits, and usually far more, but it may pass over older offers. Without that line, the plan is the best.
 
@@ -165,7 +167,7 @@ The proofs assume the claims of Stet's own libraries, such as those for JSON and
 Only tested:
 - The small lookups that the claims share with the code: who works a shift, who holds a qualification, that a later shift doesn't count as started, what counts as a circle, and who moves where in one. A brute-force model checks them, along with the order of stale offers and of trades that tie, and that no fault is named twice.
 - That a plan has only listed trades, in the order of the list, that it's the best unless it says otherwise, and that one that's cut short serves as many as going down the list. The model tries every plan on small rosters, and test/plans.py does on ordinary months.
-- How the commands read their arguments and a plan's file, pass them to the library and print its answers. The model is run against all five commands, with and without `--now` where they take it, and against the files that they save. That a printed plan reads back is tested with odd names too.
+- How the commands read their arguments and a plan's file, pass them to the library and print its answers. The model is run against all five commands, with and without `--now` where they take it, and against the files that they save. That a printed plan reads back, and loses no trade when it's indented or has other line ends, is tested with odd names too.
 - Which squad files are refused, that bad names and unknown fields are refused, and the wording of mistakes and refusals.
 - The saved roster is the old one or the new one after a crash, a power cut or a disk failure, and two commands at once take turns.
 - That the program finishes, and doesn't panic. test/large.py runs a year of 730 shifts with 2,190 offers.

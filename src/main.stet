@@ -130,8 +130,8 @@ fn plan_trades(rules: Rules, roster_file: cli.File, options: PlanOptions) -> u8 
 
 fn apply_plan_file(rules: Rules, roster_file: cli.File, plan_file: cli.File, now: Moment?) -> u8 {
   source = read(plan_file)
-  plan = wording.read_plan(source) catch e {
-    fail mistake_in(plan_file, "line {e.line_number}: {wording.trade_usage}")
+  plan = wording.read_plan(source, rules.squad) catch e {
+    fail mistake_in(plan_file, "line {e.line_number}: {e.reason}")
   }
 
   if not plan.trades.is_empty() { return apply_plan(rules, roster_file, plan, now, "plan") }

@@ -362,7 +362,7 @@ const example_plan = "{drivers_swap}{circle}# Fay keeps mon-day\n# Offers served
 
 test "a plan's trades are all applied, and only once" with scenarios {
   with_example(() => {
-    plan = each(example_plan, "{circle}\n\t a note\n{drivers_swap}")
+    plan = each(example_plan, "{circle}\n\t # a note\n{drivers_swap}")
     expect apply_lines(plan) == applied(plan)
     expect saved_crews()
       == ["mon-day Dee Cy Fay", "wed-day Dee Ann Eli", "fri-day Eli Bob", "fri-night Gus Fay"]
@@ -379,7 +379,7 @@ test "a plan can be saved with a byte-order mark and CR LF" with scenarios {
 
 test "a plan without trades writes nothing, but needs a roster" with scenarios {
   with_example(() => {
-    expect apply_lines(each("", "\n  Ann mon-day Bob wed-day\n# Offers served: 0 of 1\n"))
+    expect apply_lines(each("", "\n  # Ann mon-day Bob wed-day\n# Offers served: 0 of 1\n"))
       == CommandResult { stdout: "Nothing to apply.\n" }
     expect run_command("apply-plan squad x plan") == unusable("x: no such file or folder")
   })
@@ -408,7 +408,9 @@ test "an indented trade or note stops the whole plan" with scenarios {
     }
 
     expect apply_lines(example_plan.lines().map(line => "    {line}\n").join("")) == indented(1)
-    expect apply_lines("{example_plan}  Dee agreed by phone\n") == indented(10)
+    for note in ["Dee agreed by phone", "Dee gives up fri-night", "Dee gives up a and takes "] {
+      expect apply_lines("{example_plan}  {note}\n") == indented(10)
+    }
   })
 }
 
