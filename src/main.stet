@@ -209,6 +209,12 @@ fn run(command: Command) -> u8 fails Unusable {
       and now == options.now?.moment()
   }
 
+  // A plan can be slow to arrive, so it's judged by rules that were loaded once all of it had.
+  claim before save_plan(rules, _, _, _) { last load_rules returned rules }
+  claim before load_rules(_) {
+    if command is :apply_plan(_, _, plan_file, _) { read(plan_file) returned _ }
+  }
+
   match command {
     :check(squad, roster) => check_roster(load_rules(squad), roster)
     :list(squad, roster, options) => list_trades(load_rules(squad), roster, options)
