@@ -21,6 +21,7 @@ None.
 15. With `--now`, nobody gives up or takes a shift whose start is at or before that instant. Without it, no shift counts as started.
 16. `--now` isn't saved, and removes nothing from the roster file.
 17. If `apply-plan` succeeds, it has made every trade in my file that I didn't comment out.
+18. A plan is judged by qualifications, mixes and a minimum rest that are no older than the plan's arrival.
 
 ## Other rules
 - A gap of exactly the minimum rest is enough.
@@ -43,5 +44,6 @@ None.
 - A plan that has the same trade twice is refused. A line that names one volunteer twice isn't a trade.
 - A `#` only starts a comment if it's first on a plan's line, after any indent. A line is indented if it begins with a space or a tab.
 - An indented line that names a trade between the squad's volunteers is refused, even if their names make it read as a move.
+- `apply-plan` opens the squad once, after the plan has ended. So if both are named pipes, the plan has to be sent first.
 - A plan without trades still needs a squad and a roster that can be read.
 - If a plan has several things wrong with it, the order of its lines may decide which one the refusal names.

@@ -55,7 +55,7 @@ The exit code is 1 for a refused trade or plan, or a failed check, and 2 for a b
 
 `plan` changes nothing. It chooses from the trades that `list --all` shows for the same `--max-people` and `--now`. Of two plans, the better serves more offers, or else the oldest offer that only one of them serves, or else has the first-listed trade that only one of them has. Stale offers aren't named or counted.
 
-`apply-plan` makes all of a file's trades, or none. You can delete or add trades first. Every move has to be agreed on the current roster, and nobody can give up or take the same shift twice. Rest and mix are judged on the roster that the whole plan leaves, so deleting one trade can spoil the rest.
+`apply-plan` makes all of a file's trades, or none. You can delete or add trades first. It reads the squad and the roster once the whole plan has arrived. Every move has to be agreed on that roster, and nobody can give up or take the same shift twice. Rest and mix are judged on the roster that the whole plan leaves, so deleting one trade can spoil the rest.
 
 Each trade has a line of its own, as `list` prints it, with no indent. Blank lines, those with `#` first after any indent, and indented moves (`… gives up … and takes …`) are ignored. Any other line exits with 2, and nothing is applied. A line ends with LF, CR LF or CR alone. A file that was cut off between two trades can't be told from one whose last trades were deleted, so it's applied as it stands.
 
@@ -156,6 +156,7 @@ Proved of the search and the check:
 Proved of the files:
 - A squad or a roster that's accepted is read as it was written. A roster that's JSON with the right fields and valid names is accepted exactly if its times are valid, each shift ends after it starts, everything it names exists, and no shift, offer or member of a crew is repeated.
 - Given such a roster, `documents.apply_trade` and `apply_plan` accept every allowed trade or plan, and no other. The text they return reads back as the traded roster. The other offers, the order of every list and the way the times were written stay as they were.
+- `apply-plan` judges what it saves by a squad that it loaded after it had read the whole of the plan's file.
 - Only `apply` and `apply-plan` write, and never for a plan without trades. A run saves at most once. It saves what `documents.apply_plan` makes of the roster file as it is then, and prints "Applied" only after the save has succeeded.
 
 Checked on every call of `best_plan`: that the plan it returns would be accepted. If it wouldn't, the command would stop before printing it.

@@ -128,8 +128,14 @@ fn plan_trades(rules: Rules, roster_file: cli.File, options: PlanOptions) -> u8 
   0
 }
 
-fn apply_plan_file(rules: Rules, roster_file: cli.File, plan_file: cli.File, now: Moment?) -> u8 {
+fn apply_plan_file(
+  squad_file: cli.File,
+  roster_file: cli.File,
+  plan_file: cli.File,
+  now: Moment?,
+) -> u8 {
   source = read(plan_file)
+  rules = load_rules(squad_file)
   plan = wording.read_plan(source, rules.squad) catch e {
     fail mistake_in(plan_file, "line {e.line_number}: {e.reason}")
   }
@@ -222,7 +228,7 @@ fn run(command: Command) -> u8 fails Unusable {
     :apply(squad, roster, words, options) =>
       apply_trade(load_rules(squad), roster, words, options.now?.moment())
     :apply_plan(squad, roster, plan, options) =>
-      apply_plan_file(load_rules(squad), roster, plan, options.now?.moment())
+      apply_plan_file(squad, roster, plan, options.now?.moment())
   }
 }
 
