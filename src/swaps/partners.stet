@@ -177,7 +177,7 @@ fn swap_partners(seat: Seat, roster: Roster, squad: Squad) -> List<Text> {
       continue
     }
 
-    if not roster.has_started(other.shift)
+    if roster.is_in_play(other)
         and keeps_mix(other.shift, [other.volunteer], [seat.volunteer], roster, squad) {
       names.add(other.volunteer)
     }
@@ -301,9 +301,7 @@ fn candidates(taken: Seat, roster: Roster) -> List<Text> {
   }
 
   claim every seat, accepted in roster.offers {
-    if seat.volunteer != taken.volunteer
-        and accepted.has(taken.shift)
-        and not roster.has_started(seat.shift) {
+    if seat.volunteer != taken.volunteer and accepted.has(taken.shift) and roster.is_in_play(seat) {
       result.has(seat.volunteer)
     }
   }
@@ -311,14 +309,12 @@ fn candidates(taken: Seat, roster: Roster) -> List<Text> {
   var names = Set.of(roster.shifts[taken.shift].crew)
   for seat, accepted in roster.offers {
     invariant every done, wanted in roster.offers {
-      if wanted.has(taken.shift) and not roster.has_started(done.shift) {
+      if wanted.has(taken.shift) and roster.is_in_play(done) {
         _rest.has(done) or names.has(done.volunteer)
       }
     }
 
-    if accepted.has(taken.shift) and not roster.has_started(seat.shift) {
-      names.add(seat.volunteer)
-    }
+    if accepted.has(taken.shift) and roster.is_in_play(seat) { names.add(seat.volunteer) }
   }
 
   names.keys().filter(name => name != taken.volunteer)
