@@ -2,6 +2,7 @@
 """Checks that `list` and `plan` answer in seconds for an event whose large crews lack their mix."""
 import datetime
 import math
+import random
 import sys
 
 sys.dont_write_bytecode = True
@@ -50,3 +51,24 @@ drop_medic(roster, 0)
 assert answer("list", squad, roster, math.ceil(LIMIT / 3))[:-1:3] == [
     f"day1-0 day1 day{day}-{n} day{day}" for day in (2, 3) for n in range(10)
 ]
+
+# It doesn't matter how a crew falls short, or whether the others have people to spare.
+rng = random.Random(1)
+for instead in [None, [], ["driver"]] * 4:
+    days = rng.choice([2, 2, 3, 5])
+    squad, roster = make_event(days, rng.randint(5, 20), rng.randint(15, 35))
+    short_day = rng.randrange(days)
+    for n in range(rng.randint(1, 3)):
+        if instead is None:
+            drop_medic(roster, short_day)
+        else:
+            squad["volunteers"][roster["shifts"][short_day]["crew"][-1 - n]] = instead
+
+    for name in rng.sample(sorted(squad["volunteers"]), rng.choice([0, 2, 6])):
+        squad["volunteers"][name] = ["driver", "medic"]
+
+    if rng.random() < 0.5:
+        rng.shuffle(roster["offers"])
+
+    answer("list", squad, roster, math.ceil(LIMIT / 3))
+    answer("plan", squad, roster, LIMIT)
