@@ -76,6 +76,14 @@ fn fill(
       }
   }
 
+  // Moving the others about only as a last resort keeps a large crew quick.
+  for member, volunteer in crew {
+    if posts[member] is none and not asked[member] and squad.holds(volunteer, needs[position]) {
+      posts[member] = position
+      return true
+    }
+  }
+
   for member, volunteer in crew {
     invariant every other in 0..crew.size {
       if (old asked)[other] { asked[other] }
