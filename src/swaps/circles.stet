@@ -1,5 +1,6 @@
 // Proposes circles of offers. It skips those that can't work, and leaves the verdict on the rest to
 // Trade.refusal.
+import ./eights
 import ./mix
 import ./partners { is_in_joint_trade }
 import ./roster { Roster, Seat }
@@ -39,8 +40,12 @@ internal fn Circles.new(roster: Roster, squad: Squad, max_people: Int) -> Circle
   }
 
   partner_helps = partners.might_help(seats, max_people, roster, squad)
-  links =
+  var links =
     seats.map(seat => links_from(seat, seats, offers_of, partner_helps, max_people, roster, squad))
+  if max_people == 4 {
+    eights.drop_hopeless(edit links, seats, offers_of, roster, squad)
+  }
+
   takers = takers_by(links)
   Circles { max_people, seats, links, takers }
 }
@@ -58,7 +63,7 @@ fn links_from(
   proved require indexes_shifts(offers_of, seats)
   proved require every taken in seats { roster.shifts.has(taken.shift) }
   proved require partner_helps.size == seats.size and every to, taken in seats {
-    if is_in_joint_trade(taken, max_people, roster, squad) { partner_helps[to] }
+    if is_in_joint_trade(seat, taken, max_people, roster, squad) { partner_helps[to] }
   }
 
   claim are_in_order(result, seats.size)
@@ -69,8 +74,7 @@ fn links_from(
   for tried, id in ids {
     invariant every link in found { is_fair(link, seat, seats, roster, squad) }
     invariant every to, taken in seats {
-      if ids[..tried].has(taken.shift)
-          and may_keep_mix(seat.volunteer, taken, max_people, roster, squad) {
+      if ids[..tried].has(taken.shift) and may_keep_mix(seat, taken, max_people, roster, squad) {
         reaches(found, to)
       }
     }
@@ -81,9 +85,7 @@ fn links_from(
       invariant every link in found { is_fair(link, seat, seats, roster, squad) }
       invariant every link in earlier { found.has(link) }
       invariant every done in offers[..at] {
-        if may_keep_mix(seat.volunteer, seats[done], max_people, roster, squad) {
-          reaches(found, done)
-        }
+        if may_keep_mix(seat, seats[done], max_people, roster, squad) { reaches(found, done) }
       }
 
       // allow(slow-guard): there are only two seats.
@@ -99,7 +101,7 @@ fn links_from(
 }
 
 // For each offer, those that have a link to it.
-fn takers_by(links: [List<Link>]) -> List<List<Int>> {
+internal fn takers_by(links: [List<Link>]) -> List<List<Int>> {
   claim result.size == links.size
   claim every taker, from in links {
     every link in from { result.get(link.to) is some(takers) and takers.has(taker) }

@@ -9,7 +9,7 @@ internal spec fn Circles.describes(self, roster: Roster, squad: Squad) -> Bool {
     }
 }
 
-spec fn are_links_of(
+internal spec fn are_links_of(
   seat: Seat,
   links: [Link],
   seats: [Seat],
@@ -19,25 +19,26 @@ spec fn are_links_of(
 ) -> Bool {
   (every link in links { is_fair(link, seat, seats, roster, squad) }) and every to, taken in seats {
     if may_move(roster, squad, seat, taken.shift)
-        and may_keep_mix(seat.volunteer, taken, max_people, roster, squad) {
+        and may_keep_mix(seat, taken, max_people, roster, squad) {
       reaches(links, to)
     }
   }
 }
 
-// The shift can have its mix with this volunteer in the seat, or with several changes to its crew.
-spec fn may_keep_mix(
-  volunteer: Text,
+// The shift can have its mix with the volunteer from `seat` in `taken`, or with several changes to
+// its crew.
+internal spec fn may_keep_mix(
+  seat: Seat,
   taken: Seat,
   max_people: Int,
   roster: Roster,
   squad: Squad,
 ) -> Bool {
-  can_replace(volunteer, taken, roster, squad)
-    or is_in_joint_trade(taken, max_people, roster, squad)
+  can_replace(seat.volunteer, taken, roster, squad)
+    or is_in_joint_trade(seat, taken, max_people, roster, squad)
 }
 
-spec fn reaches(links: [Link], to: Int) -> Bool {
+internal spec fn reaches(links: [Link], to: Int) -> Bool {
   any link in links { link.to == to }
 }
 
@@ -58,12 +59,12 @@ spec fn can_replace(volunteer: Text, taken: Seat, roster: Roster, squad: Squad) 
     )
 }
 
-spec fn are_in_order(links: [Link], offer_count: Int) -> Bool {
+internal spec fn are_in_order(links: [Link], offer_count: Int) -> Bool {
   links.sorted((a, b) => a.to < b.to) and every link in links { 0 <= link.to < offer_count }
 }
 
 // Each shift has the numbers of its offers, and no others.
-spec fn indexes_shifts(offers_of: Map<Text, List<Int>>, seats: [Seat]) -> Bool {
+internal spec fn indexes_shifts(offers_of: Map<Text, List<Int>>, seats: [Seat]) -> Bool {
   (every offer, seat in seats {
     offers_of.get(seat.shift) is some(offers) and offers.has(offer)
   })
@@ -78,7 +79,7 @@ spec fn next(at: Int, size: Int) -> Int {
 }
 
 // If the volunteer in seat `at` is the only one to join their new shift, that move decides its mix.
-proof fn only_change_decides_mix(trade: Trade, at: Int, roster: Roster, squad: Squad) {
+internal proof fn only_change_decides_mix(trade: Trade, at: Int, roster: Roster, squad: Squad) {
   require 0 <= at < trade.seats.size
 
   spec taken = trade.seats[next(at, trade.seats.size)]
@@ -86,4 +87,23 @@ proof fn only_change_decides_mix(trade: Trade, at: Int, roster: Roster, squad: S
     trade.would_staff(roster, squad, taken.shift)
       == can_replace(trade.seats[at].volunteer, taken, roster, squad)
   }
+}
+
+internal proof fn allowed_move_may_keep_mix(
+  trade: Trade,
+  at: Int,
+  max_people: Int,
+  roster: Roster,
+  squad: Squad,
+) {
+  require trade.is_allowed(roster, squad), 0 <= at < trade.seats.size <= max_people
+
+  spec taken = trade.seats[next(at, trade.seats.size)]
+  claim may_keep_mix(trade.seats[at], taken, max_people, roster, squad)
+
+  only_change_decides_mix(trade, at, roster, squad)
+  turned = Trade { seats: trade.seats[at..] + trade.seats[..at] }
+  any_seat_can_start(trade, turned, at, roster, squad)
+  prove turned.seats[0] == trade.seats[at] and turned.seats[1] == taken
+  prove every seat in trade.seats { turned.seats.has(seat) }
 }

@@ -99,3 +99,24 @@ internal proof fn more_people_have_lineup(
     prove is_lineup(squad, group, needs, lineup.map(member => group.find(crew[member]) else 0))
   }
 }
+
+// Only the qualifications that are needed matter, and not who holds them.
+internal proof fn alike_people_have_lineup(
+  squad: Squad,
+  crew: [Text],
+  alike: [Text],
+  needs: [Text],
+) {
+  require has_lineup(squad, crew, needs), alike.size == crew.size
+  require every member in 0..crew.size {
+    every need in needs {
+      squad.holds(crew[member], need) == squad.holds(alike[member], need)
+    }
+  }
+
+  claim has_lineup(squad, alike, needs)
+
+  prove every lineup: List<Int> {
+    if is_lineup(squad, crew, needs, lineup) { is_lineup(squad, alike, needs, lineup) }
+  }
+}

@@ -55,14 +55,7 @@ proof fn allowed_trade_is_route(
   claim circles.is_route(route)
 
   prove every at, from in route { circles.links_to(route, from, next(at, route.size)) } by {
-    to = next(at, route.size)
     only_change_decides_mix(trade, at, roster, squad)
-    prove may_keep_mix(
-      trade.seats[at].volunteer,
-      trade.seats[to],
-      circles.max_people,
-      roster,
-      squad,
-    )
+    allowed_move_may_keep_mix(trade, at, circles.max_people, roster, squad)
   }
 }

@@ -1,0 +1,182 @@
+// Drops the links that need a partner, if no circle of four could give them one.
+//
+// A circle of four that comes to a shift twice is a figure eight: two of its crew go out, to one
+// other shift or to two, and two people come back. Here a `joiner` takes the seat of `taken`, who
+// takes that of some `other`, who takes that of a `mate` in the first crew, who takes the joiner's.
+import ./circles {
+  Link, allowed_move_may_keep_mix, are_in_order, are_links_of, indexes_shifts, may_keep_mix,
+  only_change_decides_mix, reaches, takers_by,
+}
+import ./kinds { are_kinds, kinds_of }
+import ./mix
+import ./partners { is_in_joint_trade, is_joint_at }
+import ./roster { Roster, Seat }
+import ./squad { Squad }
+import ./trade { Trade }
+
+part proofs/eights
+
+type Eights {
+  roster: read Roster,
+  squad: read Squad,
+  seats: [Seat],
+  links: [List<Link>],
+  takers: [List<Int>],
+  offers_of: read Map<Text, List<Int>>,
+  kinds: [Int],
+}
+  claim indexes_shifts(@offers_of, @seats)
+  claim every taker, from in @links {
+    every link in from { @takers.get(link.to) is some(takers) and takers.has(taker) }
+  }
+
+// What `keeps_mix` has answered. A large crew has few kinds of people, so questions recur.
+type Answers = Map<(Int, Int, Int, Int), Bool>
+
+internal fn drop_hopeless(
+  edit links: List<List<Link>>,
+  seats: [Seat],
+  offers_of: Map<Text, List<Int>>,
+  roster: Roster,
+  squad: Squad,
+) {
+  proved require indexes_shifts(offers_of, seats) and are_all_links(links, seats, roster, squad)
+  proved require every seat, _ in roster.offers {
+    if roster.is_in_play(seat) { seats.has(seat) }
+  }
+
+  claim are_all_links(links, seats, roster, squad)
+
+  kinds = kinds_of(seats, roster, squad)
+  takers = takers_by(links)
+  eights = Eights { roster, squad, seats, links, takers, offers_of, kinds }
+  hopeless = eights.hopeless_moves()
+  prove every from, seat in seats {
+    every to, taken in seats {
+      if is_in_joint_trade(seat, taken, 4, roster, squad) { not hopeless.has((kinds[from], to)) }
+    }
+  } by {
+    joint_trade_is_eight(eights, from, to)
+  }
+
+  for from, kind in kinds {
+    invariant are_all_links(links, seats, roster, squad)
+
+    spec earlier = links[from]
+    links[from].retain(link => not (link.needs_partner and hopeless.has((kind, link.to))))
+    prove every link in earlier {
+      if may_keep_mix(seats[from], seats[link.to], 4, roster, squad) { links[from].has(link) }
+    }
+
+    prove are_in_order(links[from], seats.size)
+  }
+}
+
+// Finds each kind of person and seat whose links need a partner, and can't have one.
+fn Eights.hopeless_moves(self) -> Set<(Int, Int)> {
+  claim every move in result { not @has_eight(move.0, move.1) }
+
+  var asked = Set<(Int, Int)>(), hopeless = Set<(Int, Int)>(), answers = Answers()
+  for from, kind in @kinds {
+    invariant @are_right(answers) and every move in hopeless { not @has_eight(move.0, move.1) }
+
+    for link in @links[from] {
+      invariant @are_right(answers) and every move in hopeless { not @has_eight(move.0, move.1) }
+
+      move = (kind, link.to)
+      if link.needs_partner and asked.add(move) and not @might_seat(kind, link.to, edit answers) {
+        hopeless.add(move)
+      }
+    }
+  }
+
+  hopeless
+}
+
+// A figure eight might have a joiner of this kind.
+fn Eights.might_seat(self, kind: Int, taken: Int, edit answers: Answers) -> Bool {
+  proved require @are_right(answers)
+  claim @are_right(answers) and (result or not @has_eight(kind, taken))
+
+  mates = @offers_of[@seats[taken].shift]
+  for tried, mate in mates {
+    invariant @are_right(answers)
+    invariant every done in mates[..tried] { not @has_eight_with(kind, taken, done) }
+
+    if mate != taken and @might_seat_with(kind, taken, mate, edit answers) { return true }
+  }
+
+  false
+}
+
+fn Eights.might_seat_with(self, kind: Int, taken: Int, mate: Int, edit answers: Answers) -> Bool {
+  proved require @are_right(answers)
+  claim @are_right(answers) and (result or not @has_eight_with(kind, taken, mate))
+
+  ways_back = @links_between(mate, taken).filter(link => @kinds[link.to] == kind)
+  if ways_back.is_empty() { return false }
+
+  joiners = Set.of(ways_back.map(link => link.to))
+  has_plain_way_back = ways_back.any(link => not link.needs_partner)
+  ways_out = @links_between(taken, mate)
+  for tried, link in ways_out {
+    invariant @are_right(answers)
+    invariant every done in ways_out[..tried] {
+      every joiner in joiners { not @is_eight(joiner, taken, done.to, mate) }
+    }
+
+    other = link.to
+    if not @keeps_mix(taken, mate, kind, @kinds[other], edit answers) { continue }
+    if has_plain_way_back and not link.needs_partner { return true }
+
+    // That leaves the two crews exchanging two people each.
+    crew = @offers_of[@seats[other].shift]
+    for at, joiner in crew {
+      invariant @are_right(answers)
+      invariant every done in crew[..at] {
+        not (joiners.has(done) and @is_eight(done, taken, other, mate))
+      }
+
+      if joiner != other
+          and joiners.has(joiner)
+          and @keeps_mix(other, joiner, @kinds[taken], @kinds[mate], edit answers) {
+        return true
+      }
+    }
+  }
+
+  false
+}
+
+// The links from one offer to those that have a link to the other.
+fn Eights.links_between(self, from: Int, to: Int) -> List<Link> {
+  claim every link in @links[from] {
+    if @leads(link.to, to) { result.has(link) }
+  }
+
+  claim every link in result { @links[from].has(link) }
+
+  takers = Set.of(@takers[to])
+  @links[from].filter(link => takers.has(link.to))
+}
+
+// The shift of offers `a` and `b` has its mix, if those of `for_a` and `for_b` take their seats.
+fn Eights.keeps_mix(self, a: Int, b: Int, for_a: Int, for_b: Int, edit answers: Answers) -> Bool {
+  proved require @are_right(answers)
+  claim @are_right(answers) and result == @would_staff(a, b, for_a, for_b)
+
+  if answers.get((a, b, for_a, for_b)) is some(answer) { return answer }
+
+  shift = @roster.shifts[@seats[a].shift]
+  crew = replaced(shift.crew, @seats[a], @seats[b], @seats[for_a], @seats[for_b])
+  answer = mix.has_mix(@squad, crew, shift.needs)
+  answers[(a, b, for_a, for_b)] = answer
+  answer
+}
+
+fn replaced(crew: [Text], a: Seat, b: Seat, for_a: Seat, for_b: Seat) -> List<Text> {
+  crew.map(member => {
+    if member == a.volunteer { return for_a.volunteer }
+    if member == b.volunteer { for_b.volunteer } else { member }
+  })
+}
