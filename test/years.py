@@ -48,6 +48,16 @@ def make_year(teams, wishes):
     return squad, roster
 
 
+def first_shifts(roster, count):
+    """The start of the year, without the offers that would then accept nothing."""
+    ids = set(IDS[:count])
+    offers = [
+        {**offer, "accepts": [id for id in offer["accepts"] if id in ids]}
+        for offer in roster["offers"] if offer["shift"] in ids
+    ]
+    return {"shifts": roster["shifts"][:count], "offers": [offer for offer in offers if offer["accepts"]]}
+
+
 def add_position(squad, roster):
     squad["mixes"]["ambulance"].append("medic")
 
@@ -62,6 +72,12 @@ def require_two_drivers(squad, roster):
 
 def let_a_medic_drive(squad, roster):
     squad["volunteers"]["medic0"].append("driver")
+
+
+def let_drivers_be_medics(squad, roster):
+    for held in squad["volunteers"].values():
+        if held == ["driver"]:
+            held.append("medic")
 
 
 def drop_nurses(squad, roster):
