@@ -110,6 +110,36 @@ def add_old_doubles(squad, roster):
     ]
 
 
+def draw_year(seed):
+    """Days and nights each have their own qualifications and wishes, and a few people differ."""
+    rng = random.Random(seed)
+    wishes = {**WISHES, "weekends": lambda shift: [id for n, id in enumerate(IDS) if n % 14 >= 10]}
+    teams = rng.choice([6, 12, 40, 60])
+    squad, roster = make_year(teams, ["any"] * 3)
+    wanted = {}
+    for parity in range(2):
+        drivers, medics = rng.sample(sorted(wishes), 2)
+        for role, held in ROLES.items():
+            holds = rng.choice([[held], [held], ["driver", "medic"]])
+            for team in range(parity, teams, 2):
+                squad["volunteers"][f"{role}{team}"] = holds
+                wanted[f"{role}{team}"] = wishes[drivers if role == "driver" else medics]
+
+    for name in rng.sample(sorted(wanted), rng.choice([0, 1, 5])):
+        squad["volunteers"][name] = rng.choice([[], ["driver"], ["driver", "medic"]])
+
+    for offer in roster["offers"]:
+        offer["accepts"] = wanted[offer["volunteer"]](int(offer["shift"][1:]))
+
+    for offer in rng.sample(roster["offers"], rng.choice([0, 1, 10])):
+        offer["accepts"] = IDS
+
+    if rng.random() < 0.5:
+        rng.shuffle(roster["offers"])
+
+    return squad, roster
+
+
 def run(command, squad, roster, limit, arguments=()):
     """Returns the lines that were printed and the CPU seconds, which a busy machine hardly changes."""
     def set_limit():
@@ -145,3 +175,8 @@ def list_trades(teams, wishes, *changes, options=()):
     lines, seconds = run("list", squad, roster, LIMIT, options)
     print(f"{seconds:.1f} s of {LIMIT}")
     return [line for line in lines if not line.startswith((" ", "There", "No trade"))]
+
+
+def plan_drawn_year(seed):
+    _, seconds = run("plan", *draw_year(seed), LIMIT)
+    print(f"year {seed}: {seconds:.1f} s of {LIMIT}", flush=True)
