@@ -100,6 +100,11 @@ fn links_from(
   found
 }
 
+internal fn Circles.link(self, from: Int, to: Int) -> Link? {
+  link = try @links[from].get(@links[from].partition_point(link => link.to < to))
+  if link.to == to { link } else { none }
+}
+
 // For each offer, those that have a link to it.
 internal fn takers_by(links: [List<Link>]) -> List<List<Int>> {
   claim result.size == links.size

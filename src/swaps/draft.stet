@@ -3,6 +3,7 @@
 // An offer is its number in `Circles.seats`, and a circle is a list of offers. A draft only holds
 // trades that are allowed by themselves. Each of those already keeps its people clear of their
 // other shifts, so just two things are left to test: the shifts that one person takes, and the mix.
+import ./kinds { kinds_of }
 import ./mix
 import ./roster { Hours, Roster, Seat }
 import ./squad { Squad }
@@ -11,7 +12,7 @@ import ./squad { Squad }
 internal type Moves = List<Int?>
 
 // What a draft needs to know of an offer. Equal values have equal numbers.
-internal data Offer { volunteer: Int, qualifications: Int, shift: Int, hours: Hours }
+internal data Offer { volunteer: Int, kind: Int, shift: Int, hours: Hours }
 
 internal type Draft {
   roster: read Roster,
@@ -28,12 +29,13 @@ internal type Draft {
 }
 
 internal fn Draft.new(seats: [Seat], roster: Roster, squad: Squad) -> Draft {
-  var volunteers = Map<Text, Int>(), kinds = Map<List<Text>, Int>(), shifts = Map<Text, Int>()
-  offers = seats.map(seat => {
-    held = squad.qualifications.get(seat.volunteer).map(set => set.keys().sorted()) else []
+  var volunteers = Map<Text, Int>(), shifts = Map<Text, Int>()
+  kinds = kinds_of(seats, roster, squad)
+  offers = List.filled_by(seats.size, number => {
+    seat = seats[number]
     Offer {
       volunteer: number_of(seat.volunteer, edit volunteers),
-      qualifications: number_of(held, edit kinds),
+      kind: kinds[number],
       shift: number_of(seat.shift, edit shifts),
       hours: roster.shifts[seat.shift].hours,
     }
@@ -53,6 +55,9 @@ fn number_of<T: Key + Owned + Copy>(value: T, edit numbers: Map<T, Int>) -> Int 
 }
 
 internal fn Draft.serves(self, offer: Int) -> Bool { @moves[offer] is not none }
+
+// The offers of this one's shift.
+internal fn Draft.crew_of(self, offer: Int) -> [Int] { @offers_by_shift[@offers[offer].shift] }
 
 // The offer whose seat is taken by the one at this place in the circle.
 internal fn next_in(circle: [Int], at: Int) -> Int {
@@ -117,16 +122,24 @@ internal fn Draft.keeps_mixes(edit self, offers: [Int]) -> Bool {
   offers.all(offer => @keeps_mix(@offers[offer].shift))
 }
 
+// As `keeps_mix`, if these offers also took those seats, which are free and in one crew.
+internal fn Draft.keeps_mix_with(edit self, moves: [(Int, Int)]) -> Bool {
+  for (offer, to) in moves { @takers[to] = offer }
+  is_staffed = @keeps_mix(@offers[moves[0].1].shift)
+  for (_, to) in moves { @takers[to] = none }
+  is_staffed
+}
+
 // The draft leaves this shift alone, or with its mix.
 internal fn Draft.keeps_mix(edit self, shift: Int) -> Bool {
   offers = @offers_by_shift[shift][..]
   @work += offers.size
 
   // A crew that changes just once does so in a trade that's allowed by itself.
-  if offers.count(offer => @serves(offer)) < 2 { return true }
+  if offers.count(offer => @takers[offer] is not none) < 2 { return true }
 
   // Only the crew's qualifications matter, so the same few questions keep coming up.
-  var question = offers.map(offer => @offers[@takers[offer] else offer].qualifications)
+  var question = offers.map(offer => @offers[@takers[offer] else offer].kind)
   question.push(shift)
   @work += 4 * question.size
   if @known_mixes.get(question) is some(answer) { return answer }

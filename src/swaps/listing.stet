@@ -4,6 +4,7 @@
 // pass over those that clash with a draft, so it would take minutes.
 import ./circles { Circles, Link }
 import ./draft { Draft }
+import ./openings { Openings }
 
 internal type Listing {
   circles: read Circles,
@@ -16,19 +17,26 @@ internal fn Listing.new(circles: Circles, take blank: Draft) -> Listing {
   Listing { circles, blank, max_size: min(circles.max_people, volunteers.size) }
 }
 
-// Goes down the whole list, and adds each trade that still fits.
+// Goes down the whole list, and adds each trade that still fits to a draft that starts empty.
 internal fn Listing.add_what_fits(edit self, edit draft: Draft) {
+  var openings = Openings(@circles, @blank)
   for size in 2..@max_size + 1 {
     for first in 0..draft.offers.size {
       if draft.serves(first) { continue }
+
+      // Up to four, only a figure eight can make up for a move that spoils a mix.
       found = @find(
         first,
         size,
         edit draft,
         Int.max_value(),
+        (from, to) => size > 4 or openings.keeps_mix(from, to),
         (edit current, circle) => current.fits(circle),
       )
-      if found is some(circle) { draft.add(circle) }
+      eight = if size == 4 { openings.first_eight(first, edit draft) } else { none }
+      if [found, eight].filter_map(circle => circle).min() is some(circle) {
+        openings.add(circle, edit draft)
+      }
     }
   }
 }
@@ -44,11 +52,18 @@ internal fn Listing.pool(edit self, room: Int, max_work: Int) -> Pool {
   for size in 2..@max_size + 1 {
     for first in 0..draft.offers.size {
       most = max(room, pool.circles.size + room / (draft.offers.size * (size - 1)))
-      left_out = @find(first, size, edit draft, max_work, (edit _, circle) => {
-        if pool.circles.size == most { return true }
-        pool.circles.push(circle)
-        false
-      })
+      left_out = @find(
+        first,
+        size,
+        edit draft,
+        max_work,
+        (_, _) => true,
+        (edit _, circle) => {
+          if pool.circles.size == most { return true }
+          pool.circles.push(circle)
+          false
+        },
+      )
 
       if left_out is not none { pool.is_whole = false }
       if draft.work > max_work { return Pool { circles: take pool.circles, is_whole: false } }
@@ -58,19 +73,22 @@ internal fn Listing.pool(edit self, room: Int, max_work: Int) -> Pool {
   pool
 }
 
-// Finds the first trade that's wanted, among those of this size that start from this offer and
-// don't clash with the draft. It gives up if the draft's work passes `max_work`.
+// Finds the first trade that's wanted, among those of this size that start from this offer, don't
+// clash with the draft, and have only moves that are worth trying. It gives up if the draft's work
+// passes `max_work`.
 fn Listing.find(
   edit self,
   first: Int,
   size: Int,
   edit draft: Draft,
   max_work: Int,
+  is_worth_trying: fn(Int, Int) -> Bool,
   is_wanted: fn(edit Draft, [Int]) -> Bool,
 ) -> List<Int>? {
-  if @circles.links[first].is_empty() { return none }
+  can_start = @circles.links[first].any(link => link.to > first and is_worth_trying(first, link.to))
+  if not can_start { return none }
 
-  moves_back = @moves_back_to(first, size, edit draft)
+  moves_back = @moves_back_to(first, size, edit draft, is_worth_trying)
   var path: List<Link> = [Link { to: first, needs_partner: false }], tried = List.filled(size, 0)
   while path.last() is some(last) and draft.work <= max_work {
     from = last.to
@@ -87,7 +105,7 @@ fn Listing.find(
       continue
     }
 
-    if not draft.can_move(from, link.to) { continue }
+    if not (is_worth_trying(from, link.to) and draft.can_move(from, link.to)) { continue }
 
     path.push(link)
     draft.work += 4 * path.size
@@ -105,14 +123,24 @@ fn Listing.find(
 
 // The fewest moves from each offer to `first`, by way of newer offers that aren't served yet. It's
 // none for an offer that's too far away to be in a circle of this size.
-fn Listing.moves_back_to(self, first: Int, size: Int, edit draft: Draft) -> List<Int?> {
+fn Listing.moves_back_to(
+  self,
+  first: Int,
+  size: Int,
+  edit draft: Draft,
+  is_worth_trying: fn(Int, Int) -> Bool,
+) -> List<Int?> {
   var moves: List<Int?> = List.filled(draft.offers.size, none), queue = Deque<(Int, Int)>()
   draft.work += moves.size
   queue.push_back((first, 0))
   while queue.pop_front() is some((offer, distance)) and distance + 1 < size {
     draft.work += @circles.takers[offer].size
     for taker in @circles.takers[offer] {
-      if taker > first and moves[taker] is none and draft.can_move(taker, offer) {
+      if taker > first
+          and moves[taker] is none
+          and not draft.serves(taker)
+          and is_worth_trying(taker, offer)
+          and draft.can_move(taker, offer) {
         moves[taker] = distance + 1
         queue.push_back((taker, distance + 1))
       }
