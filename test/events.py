@@ -52,6 +52,13 @@ assert answer("list", squad, roster, math.ceil(LIMIT / 3))[:-1:3] == [
     f"day1-0 day1 day{day}-{n} day{day}" for day in (2, 3) for n in range(10)
 ]
 
+# Only three drivers leaving at once could mend this crew, so every pair has to be ruled out.
+squad, roster = make_event(2, 33, 67)
+for name in roster["shifts"][1]["crew"][-3:]:
+    squad["volunteers"][name] = ["driver"]
+
+assert answer("list", squad, roster, math.ceil(LIMIT / 3)) == ["No trade of up to 4 people is possible."]
+
 # It doesn't matter how a crew falls short, or whether the others have people to spare.
 rng = random.Random(1)
 for instead in [None, [], ["driver"]] * 4:

@@ -24,8 +24,11 @@ type Eights {
   takers: [List<Int>],
   offers_of: read Map<Text, List<Int>>,
   kinds: [Int],
+  peers: List<Int>,  // for each offer, the first of its kind in its crew
 }
-  claim indexes_shifts(@offers_of, @seats)
+  claim indexes_shifts(@offers_of, @seats) and are_kinds(@kinds, @seats, @roster, @squad)
+  claim @seats.all_distinct(seat => seat) and every seat in @seats { @roster.is_in_play(seat) }
+  claim are_peers(@peers, @kinds, @seats)
   claim every taker, from in @links {
     every link in from { @takers.get(link.to) is some(takers) and takers.has(taker) }
   }
@@ -41,6 +44,8 @@ internal fn drop_hopeless(
   squad: Squad,
 ) {
   proved require indexes_shifts(offers_of, seats) and are_all_links(links, seats, roster, squad)
+  proved require seats.all_distinct(seat => seat)
+    and every seat in seats { roster.is_in_play(seat) }
   proved require every seat, _ in roster.offers {
     if roster.is_in_play(seat) { seats.has(seat) }
   }
@@ -49,7 +54,17 @@ internal fn drop_hopeless(
 
   kinds = kinds_of(seats, roster, squad)
   takers = takers_by(links)
-  eights = Eights { roster, squad, seats, links, takers, offers_of, kinds }
+  eights = Eights {
+    roster,
+    squad,
+    seats,
+    links,
+    takers,
+    offers_of,
+    kinds,
+    peers: peers_of(kinds, seats),
+  }
+
   hopeless = eights.hopeless_moves()
   prove every from, seat in seats {
     every to, taken in seats {
@@ -70,6 +85,23 @@ internal fn drop_hopeless(
 
     prove are_in_order(links[from], seats.size)
   }
+}
+
+fn peers_of(kinds: [Int], seats: [Seat]) -> List<Int> {
+  proved require kinds.size == seats.size
+  claim are_peers(result, kinds, seats)
+
+  var firsts = Map<(Text, Int), Int>(), peers = List<Int>()
+  for offer, seat in seats {
+    invariant are_peers(peers, kinds[..offer], seats[..offer])
+    invariant every role, first in firsts {
+      0 <= first < offer and seats[first].shift == role.0 and kinds[first] == role.1
+    }
+
+    peers.push(firsts.get_or_insert((seat.shift, kinds[offer]), offer))
+  }
+
+  peers
 }
 
 // Finds each kind of person and seat whose links need a partner, and can't have one.
@@ -110,7 +142,7 @@ fn Eights.might_seat(self, kind: Int, taken: Int, edit answers: Answers) -> Bool
 }
 
 fn Eights.might_seat_with(self, kind: Int, taken: Int, mate: Int, edit answers: Answers) -> Bool {
-  proved require @are_right(answers)
+  proved require @are_right(answers) and @are_mates(taken, mate)
   claim @are_right(answers) and (result or not @has_eight_with(kind, taken, mate))
 
   ways_back = @links_between(mate, taken).filter(link => @kinds[link.to] == kind)
@@ -162,15 +194,24 @@ fn Eights.links_between(self, from: Int, to: Int) -> List<Link> {
 
 // The shift of offers `a` and `b` has its mix, if those of `for_a` and `for_b` take their seats.
 fn Eights.keeps_mix(self, a: Int, b: Int, for_a: Int, for_b: Int, edit answers: Answers) -> Bool {
-  proved require @are_right(answers)
-  claim @are_right(answers) and result == @would_staff(a, b, for_a, for_b)
+  proved require @are_right(answers) and @are_mates(a, b)
+  claim @are_right(answers) and (result or not @would_staff(a, b, for_a, for_b))
 
-  if answers.get((a, b, for_a, for_b)) is some(answer) { return answer }
+  question = (@peers[a], @peers[b], for_a, for_b)
+  if answers.get(question) is some(answer) { return answer }
 
   shift = @roster.shifts[@seats[a].shift]
   crew = replaced(shift.crew, @seats[a], @seats[b], @seats[for_a], @seats[for_b])
   answer = mix.has_mix(@squad, crew, shift.needs)
-  answers[(a, b, for_a, for_b)] = answer
+  prove every one: Int {
+    every two: Int {
+      if @asks(question, one, two) and @would_staff(one, two, for_a, for_b) { answer }
+    }
+  } by {
+    peers_may_leave_instead(self, one, two, a, b, for_a, for_b)
+  }
+
+  answers[question] = answer
   answer
 }
 

@@ -43,13 +43,14 @@ spec fn Eights.needs_no_partner(self, from: Int, to: Int) -> Bool {
 
 // `a` and `b` are in one crew, which has its mix with people like `for_a` and `for_b` instead.
 spec fn Eights.replaces_both(self, a: Int, b: Int, for_a: Int, for_b: Int) -> Bool {
-  a != b
-    and @seats.get(a) is some(one)
-    and @seats.get(b) is some(two)
-    and one.shift == two.shift
+  @are_mates(a, b)
     and @kinds.get(for_a) is some(like_a)
     and @kinds.get(for_b) is some(like_b)
     and @would_staff(a, b, like_a, like_b)
+}
+
+spec fn Eights.are_mates(self, a: Int, b: Int) -> Bool {
+  a != b and @seats.get(a) is some(one) and @seats.get(b) is some(two) and one.shift == two.shift
 }
 
 spec fn Eights.would_staff(self, a: Int, b: Int, for_a: Int, for_b: Int) -> Bool {
@@ -63,15 +64,32 @@ spec fn Eights.would_staff(self, a: Int, b: Int, for_a: Int, for_b: Int) -> Bool
 }
 
 spec fn Eights.are_right(self, answers: Answers) -> Bool {
-  every asked, answer in answers { answer == @would_staff(asked.0, asked.1, asked.2, asked.3) }
+  every question, answer in answers {
+    answer or every a: Int {
+      every b: Int {
+        not (@asks(question, a, b) and @would_staff(a, b, question.2, question.3))
+      }
+    }
+  }
+}
+
+// The question is about these two leaving, or their peers.
+spec fn Eights.asks(self, question: (Int, Int, Int, Int), a: Int, b: Int) -> Bool {
+  @are_mates(a, b) and @peers.get(a) == question.0 and @peers.get(b) == question.1
+}
+
+spec fn are_peers(peers: [Int], kinds: [Int], seats: [Seat]) -> Bool {
+  peers.size == seats.size and kinds.size == seats.size and every offer, peer in peers {
+    0 <= peer < seats.size
+      and seats[peer].shift == seats[offer].shift
+      and kinds[peer] == kinds[offer]
+  }
 }
 
 spec fn Eights.is_complete(self) -> Bool {
-  are_all_links(@links, @seats, @roster, @squad)
-    and are_kinds(@kinds, @seats, @roster, @squad)
-    and every seat, _ in @roster.offers {
-      if @roster.is_in_play(seat) { @seats.has(seat) }
-    }
+  are_all_links(@links, @seats, @roster, @squad) and every seat, _ in @roster.offers {
+    if @roster.is_in_play(seat) { @seats.has(seat) }
+  }
 }
 
 proof fn joint_trade_is_eight(eights: Eights, joiner: Int, taken: Int) {
@@ -138,7 +156,6 @@ proof fn alike_people_will_do(
   for_a: Int,
   for_b: Int,
 ) {
-  require are_kinds(eights.kinds, eights.seats, eights.roster, eights.squad)
   require trade.is_allowed(eights.roster, eights.squad), trade.seats.size == 4
   require (first == 1 and second == 3) or (first == 2 and second == 0)
   require trade.seats[first].shift == trade.seats[second].shift
@@ -165,5 +182,50 @@ proof fn alike_people_will_do(
       }
   }
 
-  mix.alike_people_have_lineup(eights.squad, real, alike, shift.needs)
+  mix.alike_people_have_lineup(eights.squad, real, alike, shift.needs, member => member)
+}
+
+// If a crew can lose offers `a` and `b`, it can lose their peers `c` and `d`.
+proof fn peers_may_leave_instead(
+  eights: Eights,
+  a: Int,
+  b: Int,
+  c: Int,
+  d: Int,
+  for_a: Int,
+  for_b: Int,
+) {
+  require eights.are_mates(a, b), eights.are_mates(c, d), eights.would_staff(a, b, for_a, for_b)
+  require eights.peers[a] == eights.peers[c], eights.peers[b] == eights.peers[d]
+  claim eights.would_staff(c, d, for_a, for_b)
+
+  seats = eights.seats
+  shift = eights.roster.shifts[seats[a].shift]
+  prove seats[a].shift == seats[c].shift
+    and eights.kinds[a] == eights.kinds[c]
+    and eights.kinds[b] == eights.kinds[d]
+  prove every need in shift.needs {
+    eights.squad.holds(seats[a].volunteer, need) == eights.squad.holds(seats[c].volunteer, need)
+      and eights.squad.holds(seats[b].volunteer, need)
+        == eights.squad.holds(seats[d].volunteer, need)
+  }
+
+  prove seats[a] != seats[b] and seats[c] != seats[d]
+  at_a = shift.crew.find(seats[a].volunteer) else 0
+  at_b = shift.crew.find(seats[b].volunteer) else 0
+  at_c = shift.crew.find(seats[c].volunteer) else 0
+  at_d = shift.crew.find(seats[d].volunteer) else 0
+  prove shift.crew[at_a] == seats[a].volunteer and shift.crew[at_b] == seats[b].volunteer
+  prove shift.crew[at_c] == seats[c].volunteer and shift.crew[at_d] == seats[d].volunteer
+  mix.alike_people_have_lineup(
+    eights.squad,
+    replaced(shift.crew, seats[a], seats[b], seats[for_a], seats[for_b]),
+    replaced(shift.crew, seats[c], seats[d], seats[for_a], seats[for_b]),
+    shift.needs,
+    member => swapped(swapped(member, at_a, at_c), swapped(at_b, at_a, at_c), at_d),
+  )
+}
+
+spec fn swapped(member: Int, one: Int, other: Int) -> Int {
+  if member == one { other } else if member == other { one } else { member }
 }

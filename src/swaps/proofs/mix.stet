@@ -100,23 +100,28 @@ internal proof fn more_people_have_lineup(
   }
 }
 
-// Only the qualifications that are needed matter, and not who holds them.
+// Only the qualifications that are needed matter, and not who holds them, or in which order.
 internal proof fn alike_people_have_lineup(
   squad: Squad,
   crew: [Text],
   alike: [Text],
   needs: [Text],
+  place: fn(Int) -> Int,
 ) {
-  require has_lineup(squad, crew, needs), alike.size == crew.size
+  require has_lineup(squad, crew, needs)
   require every member in 0..crew.size {
-    every need in needs {
-      squad.holds(crew[member], need) == squad.holds(alike[member], need)
-    }
+    0 <= place(member) < alike.size
+      and (every other in 0..member { place(other) != place(member) })
+      and every need in needs {
+        squad.holds(crew[member], need) == squad.holds(alike[place(member)], need)
+      }
   }
 
   claim has_lineup(squad, alike, needs)
 
   prove every lineup: List<Int> {
-    if is_lineup(squad, crew, needs, lineup) { is_lineup(squad, alike, needs, lineup) }
+    if is_lineup(squad, crew, needs, lineup) { has_lineup(squad, alike, needs) }
+  } by {
+    prove is_lineup(squad, alike, needs, lineup.map(place))
   }
 }
