@@ -57,7 +57,7 @@ squad, roster = make_event(2, 33, 67)
 for name in roster["shifts"][1]["crew"][-3:]:
     squad["volunteers"][name] = ["driver"]
 
-assert answer("list", squad, roster, math.ceil(LIMIT / 3)) == ["No trade of up to 4 people is possible."]
+assert answer("list", squad, roster, LIMIT) == ["No trade of up to 4 people is possible."]
 
 # It doesn't matter how a crew falls short, or whether the others have people to spare.
 rng = random.Random(1)
