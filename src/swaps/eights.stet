@@ -93,7 +93,6 @@ fn peers_of(kinds: [Int], seats: [Seat]) -> List<Int> {
 
   var firsts = Map<(Text, Int), Int>(), peers = List<Int>()
   for offer, seat in seats {
-    invariant are_peers(peers, kinds[..offer], seats[..offer])
     invariant every role, first in firsts {
       0 <= first < offer and seats[first].shift == role.0 and kinds[first] == role.1
     }
@@ -113,8 +112,6 @@ fn Eights.hopeless_moves(self) -> Set<(Int, Int)> {
     invariant @are_right(answers) and every move in hopeless { not @has_eight(move.0, move.1) }
 
     for link in @links[from] {
-      invariant @are_right(answers) and every move in hopeless { not @has_eight(move.0, move.1) }
-
       move = (kind, link.to)
       if link.needs_partner and asked.add(move) and not @might_seat(kind, link.to, edit answers) {
         hopeless.add(move)
@@ -132,7 +129,6 @@ fn Eights.might_seat(self, kind: Int, taken: Int, edit answers: Answers) -> Bool
 
   mates = @offers_of[@seats[taken].shift]
   for tried, mate in mates {
-    invariant @are_right(answers)
     invariant every done in mates[..tried] { not @has_eight_with(kind, taken, done) }
 
     if mate != taken and @might_seat_with(kind, taken, mate, edit answers) { return true }

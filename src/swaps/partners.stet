@@ -38,14 +38,6 @@ internal fn might_help(seats: [Seat], max_people: Int, roster: Roster, squad: Sq
     }
   }
 
-  prove every trade: Trade {
-    every taken: Seat {
-      if trade.is_agreed(roster) and is_joint_at(trade, taken) { trade.seats.size >= 4 }
-    }
-  } by {
-    prove every at, seat in trade.seats { trade.destination(at) != seat.shift }
-  }
-
   if max_people < 4 { return List.filled(seats.size, false) }
 
   var by_shift = Map<Text, List<Text>>(), answers = List<Bool>()

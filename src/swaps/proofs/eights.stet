@@ -112,6 +112,8 @@ proof fn joint_trade_is_eight(eights: Eights, joiner: Int, taken: Int) {
   } by {
     // Seats on one shift are never next to each other in the circle.
     prove every at, seat in trade.seats { trade.destination(at) != seat.shift }
+
+    // So the only way to come to a shift twice is by the second and fourth of four seats.
     prove trade.seats.size == 4 and trade.seats[3].shift == trade.seats[1].shift
     prove seats.has(trade.seats[2]) and seats.has(trade.seats[3])
     other = seats.find(trade.seats[2]) else 0
@@ -124,9 +126,6 @@ proof fn joint_trade_is_eight(eights: Eights, joiner: Int, taken: Int) {
     if trade.seats[0].shift == trade.seats[2].shift {
       alike_people_will_do(eights, trade, 2, 0, other, joiner, taken, mate)
     }
-
-    prove eights.is_eight(joiner, taken, other, mate)
-    prove eights.has_eight_with(eights.kinds[joiner], taken, mate)
   }
 }
 
