@@ -65,10 +65,10 @@ internal fn drop_hopeless(
     peers: peers_of(kinds, seats),
   }
 
-  hopeless = eights.hopeless_moves()
+  hopeless = eights.hopeless_kinds()
   prove every from, seat in seats {
     every to, taken in seats {
-      if is_in_joint_trade(seat, taken, 4, roster, squad) { not hopeless.has((kinds[from], to)) }
+      if is_in_joint_trade(seat, taken, 4, roster, squad) { not hopeless[to].has(kinds[from]) }
     }
   } by {
     joint_trade_is_eight(eights, from, to)
@@ -78,7 +78,7 @@ internal fn drop_hopeless(
     invariant are_all_links(links, seats, roster, squad)
 
     spec earlier = links[from]
-    links[from].retain(link => not (link.needs_partner and hopeless.has((kind, link.to))))
+    links[from].retain(link => not (link.needs_partner and hopeless[link.to].has(kind)))
     prove every link in earlier {
       if may_keep_mix(seats[from], seats[link.to], 4, roster, squad) { links[from].has(link) }
     }
@@ -103,53 +103,78 @@ fn peers_of(kinds: [Int], seats: [Seat]) -> List<Int> {
   peers
 }
 
-// Finds each kind of person and seat whose links need a partner, and can't have one.
-fn Eights.hopeless_moves(self) -> Set<(Int, Int)> {
-  claim every move in result { not @has_eight(move.0, move.1) }
+// For each offer, the kinds of people whose links to it need a partner, and can't have one.
+fn Eights.hopeless_kinds(self) -> List<List<Int>> {
+  claim result.size == @seats.size and every taken, kinds in result {
+    every kind in kinds { not @has_eight(kind, taken) }
+  }
 
-  var asked = Set<(Int, Int)>(), hopeless = Set<(Int, Int)>(), answers = Answers()
+  var needy = List.filled(@seats.size, List<Int>())
   for from, kind in @kinds {
-    invariant @are_right(answers) and every move in hopeless { not @has_eight(move.0, move.1) }
-
     for link in @links[from] {
-      move = (kind, link.to)
-      if link.needs_partner and asked.add(move) and not @might_seat(kind, link.to, edit answers) {
-        hopeless.add(move)
-      }
+      if link.needs_partner { needy[link.to].push_unique(kind) }
     }
+  }
+
+  var hopeless = List<List<Int>>(), answers = Answers()
+  for taken, seat in @seats {
+    invariant @are_right(answers) and hopeless.size == taken and every done, kinds in hopeless {
+      every kind in kinds { not @has_eight(kind, done) }
+    }
+
+    var left = copy needy[taken]
+    mates = @offers_of[seat.shift]
+    for tried, mate in mates {
+      invariant @are_right(answers) and every kind in left {
+        every done in mates[..tried] { not @has_eight_with(kind, taken, done) }
+      }
+
+      if mate != taken and not left.is_empty() { left = @unhelped(left, taken, mate, edit answers) }
+    }
+
+    hopeless.push(left)
   }
 
   hopeless
 }
 
-// A figure eight might have a joiner of this kind.
-fn Eights.might_seat(self, kind: Int, taken: Int, edit answers: Answers) -> Bool {
-  proved require @are_right(answers)
-  claim @are_right(answers) and (result or not @has_eight(kind, taken))
+// Those of these kinds that aren't the joiner's in any figure eight with this mate.
+fn Eights.unhelped(self, kinds: [Int], taken: Int, mate: Int, edit answers: Answers) -> List<Int> {
+  proved require @are_right(answers) and @are_mates(taken, mate)
+  claim @are_right(answers)
+    and every kind in result { kinds.has(kind) and not @has_eight_with(kind, taken, mate) }
 
-  mates = @offers_of[@seats[taken].shift]
-  for tried, mate in mates {
-    invariant every done in mates[..tried] { not @has_eight_with(kind, taken, done) }
+  ways = Ways { taken, mate, out: @links_between(taken, mate), back: @links_between(mate, taken) }
+  var left = List<Int>()
+  for kind in kinds {
+    invariant @are_right(answers)
+      and every done in left { kinds.has(done) and not @has_eight_with(done, taken, mate) }
 
-    if mate != taken and @might_seat_with(kind, taken, mate, edit answers) { return true }
+    if not @might_seat(kind, ways, edit answers) { left.push(kind) }
   }
 
-  false
+  left
 }
 
-fn Eights.might_seat_with(self, kind: Int, taken: Int, mate: Int, edit answers: Answers) -> Bool {
-  proved require @are_right(answers) and @are_mates(taken, mate)
-  claim @are_right(answers) and (result or not @has_eight_with(kind, taken, mate))
+// How `taken` could go out to another's seat, and `mate` could go back to a joiner's.
+data Ways { taken: Int, mate: Int, out: List<Link>, back: List<Link> }
 
-  ways_back = @links_between(mate, taken).filter(link => @kinds[link.to] == kind)
+// A figure eight by these ways might have a joiner of this kind.
+fn Eights.might_seat(self, kind: Int, ways: Ways, edit answers: Answers) -> Bool {
+  proved require @are_right(answers) and @are_mates(ways.taken, ways.mate)
+  proved require @are_between(ways.out, ways.taken, ways.mate)
+  proved require @are_between(ways.back, ways.mate, ways.taken)
+  claim @are_right(answers) and (result or not @has_eight_with(kind, ways.taken, ways.mate))
+
+  (taken, mate) = (ways.taken, ways.mate)
+  ways_back = ways.back.filter(link => @kinds[link.to] == kind)
   if ways_back.is_empty() { return false }
 
   joiners = Set.of(ways_back.map(link => link.to))
   has_plain_way_back = ways_back.any(link => not link.needs_partner)
-  ways_out = @links_between(taken, mate)
-  for tried, link in ways_out {
+  for tried, link in ways.out {
     invariant @are_right(answers)
-    invariant every done in ways_out[..tried] {
+    invariant every done in ways.out[..tried] {
       every joiner in joiners { not @is_eight(joiner, taken, done.to, mate) }
     }
 
@@ -178,11 +203,7 @@ fn Eights.might_seat_with(self, kind: Int, taken: Int, mate: Int, edit answers: 
 
 // The links from one offer to those that have a link to the other.
 fn Eights.links_between(self, from: Int, to: Int) -> List<Link> {
-  claim every link in @links[from] {
-    if @leads(link.to, to) { result.has(link) }
-  }
-
-  claim every link in result { @links[from].has(link) }
+  claim @are_between(result, from, to)
 
   takers = Set.of(@takers[to])
   @links[from].filter(link => takers.has(link.to))

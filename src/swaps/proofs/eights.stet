@@ -36,6 +36,15 @@ spec fn Eights.leads(self, from: Int, to: Int) -> Bool {
   @links.get(from) is some(links) and reaches(links, to)
 }
 
+// These are links from the offer, and include all of those whose offer has a link to `to`.
+spec fn Eights.are_between(self, found: [Link], from: Int, to: Int) -> Bool {
+  @links.get(from) is some(links)
+    and (every link in found { links.has(link) })
+    and every link in links {
+      if @leads(link.to, to) { found.has(link) }
+    }
+}
+
 spec fn Eights.needs_no_partner(self, from: Int, to: Int) -> Bool {
   @links.get(from) is some(links)
     and every link in links { link.to != to or not link.needs_partner }
