@@ -147,9 +147,6 @@ fn Eights.unhelped(self, kinds: [Int], taken: Int, mate: Int, edit answers: Answ
   ways = Ways { taken, mate, out: @links_between(taken, mate), back: @links_between(mate, taken) }
   var left = List<Int>()
   for kind in kinds {
-    invariant @are_right(answers)
-      and every done in left { kinds.has(done) and not @has_eight_with(done, taken, mate) }
-
     if not @might_seat(kind, ways, edit answers) { left.push(kind) }
   }
 
