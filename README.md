@@ -66,9 +66,15 @@ The search stops after a fixed amount of work, and then ends with `# The search 
 | A month of 16 offers that accept 25 shifts each, or 40 that accept 12 | finishes, unless the offers crowd onto a few shifts that they all accept | usually under a second |
 | A month of 60 offers that accept every shift | is usually cut short | up to 5 s |
 | A year of 2,190 offers that accept ten shifts each | is usually cut short | up to 5 s |
-| Five such years | is cut short | about 15 s |
+| Five such years | is cut short | about 10 s |
+| A year of 2,190 offers that accept hundreds of shifts each | is usually cut short | usually about 5 s, and up to 15 s |
+| An event of a few days with crews of 40, where everyone accepts every day | may be cut short | up to 10 s, or 20 s for crews of 100 |
 
-Beyond that there's no limit on the time, since going down the list once is never cut short. It grows with the square of the number of offers. Each person beyond four in `--max-people` can multiply it, as for `list`: that year still takes seconds with 12, and minutes or more with 60. The search holds a few hundred thousand trades, so on a roster with more it's always cut short.
+Beyond that there's no limit on the time, since going down the list once is never cut short. For `plan` as for `list`, it usually grows with the square or the cube of the number of offers, so twice as many take four to about ten times as long. Two kinds of roster can take a minute or more, even with circles of up to four:
+- Several years whose offers accept hundreds of shifts. Two years took from 10 s to a minute.
+- One with millions of circles that would work, except that each needs the same volunteer twice. There the time can grow with the fourth power. A year in which every circle led through two nights of one person, who worked them all, took a minute.
+
+Each person beyond four in `--max-people` can multiply it, as for `list`: the year whose offers accept ten shifts still takes seconds with 12, and minutes or more with 60. The search holds a few hundred thousand trades, so on a roster with more it's always cut short.
 
 ## Shifts that have started
 
@@ -167,10 +173,10 @@ The proofs assume the claims of Stet's own libraries, such as those for JSON and
 
 Only tested:
 - The small lookups that the claims share with the code: who works a shift, who holds a qualification, that a later shift doesn't count as started, what counts as a circle, and who moves where in one. A brute-force model checks them, along with the order of stale offers and of trades that tie, and that no fault is named twice.
-- That a plan has only listed trades, in the order of the list, that it's the best unless it says otherwise, and that one that's cut short serves as many as going down the list. The model tries every plan on small rosters, and test/plans.py does on ordinary months.
+- That a plan has only listed trades, in the order of the list, that it's the best unless it says otherwise, and that one that's cut short serves as many as going down the list. The model tries every plan on small rosters, and test/plans.py does on ordinary months. Going down the list is also checked on thousands of rosters with larger crews.
 - How the commands read their arguments and a plan's file, pass them to the library and print its answers. The model is run against all five commands, with and without `--now` where they take it, and against the files that they save. That a printed plan reads back, and loses no trade when it's indented or has other line ends, is tested with odd names too.
 - Which squad files are refused, that bad names and unknown fields are refused, and the wording of mistakes and refusals.
 - The saved roster is the old one or the new one after a crash, a power cut or a disk failure, and two commands at once take turns.
 - That the program finishes, and doesn't panic. test/large.py runs a year of 730 shifts with 2,190 offers.
-- How long a listing takes. For that year, the best 20 trades of up to four people take under a second if each offer accepts ten shifts, and a few seconds if each accepts hundreds. test/speed.py, test/old_rests.py, test/started.py and slow/speed.py check a time limit on small and large squads, opposing wishes, old short rests, started shifts and shifts that lack their mix. Some other roster may take longer.
-- How long a plan takes, and that its search finishes on an ordinary month. test/plans.py checks both on drawn rosters, up to the year above.
+- How long a listing takes. For that year, the best 20 trades of up to four people take under a second if each offer accepts ten shifts, and a few seconds if each accepts hundreds. test/speed.py, test/old_rests.py, test/started.py, test/stale.py, test/events.py and slow/speed.py check a time limit on small and large squads, opposing wishes, old short rests, started shifts, stale offers, large crews and shifts that lack their mix. Some other roster may take longer, such as those under [Plans](#plans).
+- How long a plan takes, and that its search finishes on an ordinary month. test/plans.py checks both on drawn rosters, up to the year above. test/wishes.py, test/drawn_years.py, test/stale.py, test/events.py and slow/plans.py check a time limit on opposing wishes, people with two qualifications, stale offers and large crews.
