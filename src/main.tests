@@ -33,6 +33,9 @@ const circle = """
 
   """
 
+const what_a_trade_is =
+  "a trade is two or more different volunteers, each followed by the shift they give up"
+
 const all_is_well = "Everyone gets their rest, and every shift has its mix.\n"
 
 test "list shows the best trades, and says if there are more" with scenarios {
@@ -389,10 +392,8 @@ test "a plan that can't be read, or has a line that isn't a trade, exits with 2"
   with_example(() => {
     expect run_command("apply-plan squad roster x") == unusable("x: no such file or folder")
     for line in ["Ann mon-day Bob", "Ann mon-day", "Ann d1 Ann d3", "Ann mon-day Bob 'wed", "--"] {
-      expect apply_lines("Dee fri-night Gus wed-day\n\n{line}") == unusable(
-        "plan: line 3: a trade is two or more different volunteers, each followed by the shift "
-          + "they give up"
-      )
+      expect apply_lines("Dee fri-night Gus wed-day\n\n{line}")
+        == unusable("plan: line 3: {what_a_trade_is}")
     }
   })
 }
@@ -754,6 +755,77 @@ test "a time that the roster wouldn't take exits with 2" with scenarios {
     }
 
     expect run_command("check squad roster {tuesday}").exit_code == 2
+  })
+}
+
+test "when several things are wrong, the first to be needed is named" with scenarios {
+  with_example(() => {
+    expect run_command("apply-plan no-squad roster no-plan")
+      == unusable("no-plan: no such file or folder")
+
+    write_file("plan", "Ann mon-day Bob")
+    expect run_command("apply-plan no-squad roster plan")
+      == unusable("no-squad: no such file or folder")
+    expect run_command("apply-plan squad no-roster plan")
+      == unusable("plan: line 1: {what_a_trade_is}")
+
+    expect run_command("apply no-squad roster Ann") == unusable("no-squad: no such file or folder")
+    expect run_command("apply squad no-roster Ann") == unusable(what_a_trade_is)
+    expect read_file("roster") == example_roster
+  })
+}
+
+test "a name that the files don't have is a reason to refuse the trade" with scenarios {
+  with_example(() => {
+    for (words, reason) in [
+      ("Zed mon-day Bob wed-day", "Zed isn't on mon-day"),
+      ("Ann sun Bob wed-day", "Ann isn't on sun"),
+      ("dee fri-night Gus wed-day", "dee isn't on fri-night"),
+    ] {
+      expect run_command("apply squad roster {words}") == refused(reason)
+      expect read_file("roster") == example_roster
+    }
+  })
+}
+
+test "what list prints is a plan, unless it says that there are more trades" with scenarios {
+  with_example(() => {
+    expect apply_lines(run_command("list squad roster --top 1").stdout)
+      == unusable("plan: line 4: {what_a_trade_is}")
+    expect apply_lines(run_command("list squad roster").stdout) == applied(example_plan)
+    expect saved_offers() == ["Fay mon-day"]
+  })
+}
+
+test "a plan that was cut off between two trades is applied as it stands" with scenarios {
+  with_example(() => {
+    first_lines = run_command("plan squad roster").stdout.lines()[..3].join("\n") + "\n"
+    expect apply_lines(first_lines) == applied(drivers_swap)
+    expect run_command("plan squad roster")
+      == CommandResult { stdout: "{circle}# Fay keeps mon-day\n# Offers served: 3 of 4\n" }
+  })
+}
+
+test "a trade that's joined onto a move's line is read as part of the move" with scenarios {
+  with_example(() => {
+    expect apply_lines(example_plan.replace("\nAnn mon-day", " Ann mon-day"))
+      == applied(drivers_swap)
+  })
+}
+
+test "digits finer than a microsecond are dropped, in --now and in the roster" with scenarios {
+  with_example(() => {
+    expect run_command("list squad roster --now 2027-02-01T11:59:59.9999999Z")
+      == CommandResult { stdout: "{drivers_swap}{circle}" }
+
+    for (start, shown) in [
+      ("2027-02-01T07:00:00.0000009-05:00", "{drivers_swap}"),
+      ("2027-02-01T07:00:00.000001-05:00", "{drivers_swap}{circle}"),
+    ] {
+      write_file("roster", example_roster.replace("2027-02-01T07:00:00-05:00", start))
+      expect run_command("list squad roster --now 2027-02-01T12:00:00Z")
+        == CommandResult { stdout: shown }
+    }
   })
 }
 

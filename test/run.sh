@@ -40,6 +40,24 @@ expect_exit 0 "$PROGRAM" apply odd-squad.json odd-roster.json "$@"
 expect_text out 'Gus gives up wed-day and takes -late $x'
 expect_exit 1 "$PROGRAM" apply odd-squad.json odd-roster.json "$@"
 
+# A trade that's applied through a link changes the file that it leads to, and not its permissions.
+cp roster.json target.json
+chmod 640 target.json
+ln -s target.json link.json
+expect_exit 0 "$PROGRAM" apply squad.json link.json Dee fri-night Gus wed-day
+expect_exit 0 test -L link.json
+ls -l target.json > mode
+expect_text mode '-rw-r-----'
+tr -d ' \n' < target.json > traded
+expect_text traded '"crew":["Dee","Bob","Eli"]'
+expect_text traded '"crew":["Gus","Fay"]'
+
+# If the answer can't be printed, the trade has still been made.
+cp roster.json copy.json
+expect_exit 101 sh -c '"$PROGRAM" apply squad.json copy.json Dee fri-night Gus wed-day > /dev/full'
+expect_exit 0 "$PROGRAM" list squad.json copy.json
+expect_exit 0 test "$(grep -v '^ ' out)" = 'Ann mon-day Bob wed-day Cy fri-day'
+
 expect_exit 2 "$PROGRAM" list squad.json missing
 expect_text err 'no such file or folder'
 
