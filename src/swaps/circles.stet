@@ -2,7 +2,7 @@
 // Trade.refusal.
 import ./eights
 import ./mix
-import ./partners { is_in_joint_trade }
+import ./partners { can_have_partner, partnering }
 import ./roster { Roster, Seat }
 import ./shortlist { Shortlist }
 import ./squad { Squad }
@@ -25,7 +25,7 @@ internal type Circles {
   }
 
 // A move to the seat of offer `to`. One that would leave that shift without its mix is kept, with
-// `needs_partner` set, if a second change to the same crew might restore the mix.
+// `needs_partner` set, if it might have a partner, as partners.stet explains.
 internal data Link { to: Int, needs_partner: Bool }
 
 internal fn Circles.new(roster: Roster, squad: Squad, max_people: Int) -> Circles {
@@ -42,7 +42,7 @@ internal fn Circles.new(roster: Roster, squad: Squad, max_people: Int) -> Circle
   partner_helps = partners.might_help(seats, max_people, roster, squad)
   var links =
     seats.map(seat => links_from(seat, seats, offers_of, partner_helps, max_people, roster, squad))
-  if max_people == 4 {
+  if partnering(max_people) is :only_in_eights {
     eights.drop_hopeless(edit links, seats, offers_of, roster, squad)
   }
 
@@ -63,7 +63,7 @@ fn links_from(
   proved require indexes_shifts(offers_of, seats)
   proved require every taken in seats { roster.shifts.has(taken.shift) }
   proved require partner_helps.size == seats.size and every to, taken in seats {
-    if is_in_joint_trade(seat, taken, max_people, roster, squad) { partner_helps[to] }
+    if can_have_partner(seat, taken, max_people, roster, squad) { partner_helps[to] }
   }
 
   claim are_in_order(result, seats.size)

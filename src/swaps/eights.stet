@@ -1,15 +1,12 @@
-// Drops the links that need a partner, if no circle of four could give them one.
-//
-// A circle of four that comes to a shift twice is a figure eight: two of its crew go out, to one
-// other shift or to two, and two people come back. Here a `joiner` takes the seat of `taken`, who
-// takes that of some `other`, who takes that of a `mate` in the first crew, who takes the joiner's.
+// Drops the links that need a partner, if no figure eight could give them one. partners.stet
+// explains the idea, and the words for the four people in it.
 import ./circles {
   Link, allowed_move_may_keep_mix, are_in_order, are_links_of, indexes_shifts, may_keep_mix,
   only_change_decides_mix, reaches, takers_by,
 }
 import ./kinds { are_kinds, kinds_of }
 import ./mix
-import ./partners { is_in_joint_trade, is_joint_at }
+import ./partners { can_have_partner, changes_crew_twice, eight_size }
 import ./roster { Roster, Seat }
 import ./squad { Squad }
 import ./trade { Trade }
@@ -33,7 +30,7 @@ type Eights {
     every link in from { @takers.get(link.to) is some(takers) and takers.has(taker) }
   }
 
-// What `keeps_mix` has answered. A large crew has few kinds of people, so questions recur.
+// What `can_replace_both` has answered. A large crew has few kinds of people, so questions recur.
 type Answers = Map<(Int, Int, Int, Int), Bool>
 
 internal fn drop_hopeless(
@@ -66,12 +63,14 @@ internal fn drop_hopeless(
   }
 
   hopeless = eights.hopeless_kinds()
-  prove every from, seat in seats {
-    every to, taken in seats {
-      if is_in_joint_trade(seat, taken, 4, roster, squad) { not hopeless[to].has(kinds[from]) }
+  prove every from, joiner in seats {
+    every to, leaver in seats {
+      if can_have_partner(joiner, leaver, eight_size, roster, squad) {
+        not hopeless[to].has(kinds[from])
+      }
     }
   } by {
-    joint_trade_is_eight(eights, from, to)
+    partner_is_in_eight(eights, from, to)
   }
 
   for from, kind in kinds {
@@ -80,7 +79,9 @@ internal fn drop_hopeless(
     spec earlier = links[from]
     links[from].retain(link => not (link.needs_partner and hopeless[link.to].has(kind)))
     prove every link in earlier {
-      if may_keep_mix(seats[from], seats[link.to], 4, roster, squad) { links[from].has(link) }
+      if may_keep_mix(seats[from], seats[link.to], eight_size, roster, squad) {
+        links[from].has(link)
+      }
     }
 
     prove are_in_order(links[from], seats.size)
@@ -105,8 +106,8 @@ fn peers_of(kinds: [Int], seats: [Seat]) -> List<Int> {
 
 // For each offer, the kinds of people whose links to it need a partner, and can't have one.
 fn Eights.hopeless_kinds(self) -> List<List<Int>> {
-  claim result.size == @seats.size and every taken, kinds in result {
-    every kind in kinds { not @has_eight(kind, taken) }
+  claim result.size == @seats.size and every leaver, kinds in result {
+    every kind in kinds { not @has_eight(kind, leaver) }
   }
 
   var needy = List.filled(@seats.size, List<Int>())
@@ -117,19 +118,21 @@ fn Eights.hopeless_kinds(self) -> List<List<Int>> {
   }
 
   var hopeless = List<List<Int>>(), answers = Answers()
-  for taken, seat in @seats {
-    invariant @are_right(answers) and hopeless.size == taken and every done, kinds in hopeless {
+  for leaver, seat in @seats {
+    invariant @are_right(answers) and hopeless.size == leaver and every done, kinds in hopeless {
       every kind in kinds { not @has_eight(kind, done) }
     }
 
-    var left = copy needy[taken]
+    var left = copy needy[leaver]
     mates = @offers_of[seat.shift]
     for tried, mate in mates {
       invariant @are_right(answers) and every kind in left {
-        every done in mates[..tried] { not @has_eight_with(kind, taken, done) }
+        every done in mates[..tried] { not @has_eight_with(kind, leaver, done) }
       }
 
-      if mate != taken and not left.is_empty() { left = @unhelped(left, taken, mate, edit answers) }
+      if mate != leaver and not left.is_empty() {
+        left = @unhelped(left, leaver, mate, edit answers)
+      }
     }
 
     hopeless.push(left)
@@ -139,12 +142,18 @@ fn Eights.hopeless_kinds(self) -> List<List<Int>> {
 }
 
 // Those of these kinds that aren't the joiner's in any figure eight with this mate.
-fn Eights.unhelped(self, kinds: [Int], taken: Int, mate: Int, edit answers: Answers) -> List<Int> {
-  proved require @are_right(answers) and @are_mates(taken, mate)
+fn Eights.unhelped(self, kinds: [Int], leaver: Int, mate: Int, edit answers: Answers) -> List<Int> {
+  proved require @are_right(answers) and @are_mates(leaver, mate)
   claim @are_right(answers)
-    and every kind in result { kinds.has(kind) and not @has_eight_with(kind, taken, mate) }
+    and every kind in result { kinds.has(kind) and not @has_eight_with(kind, leaver, mate) }
 
-  ways = Ways { taken, mate, out: @links_between(taken, mate), back: @links_between(mate, taken) }
+  ways = Ways {
+    leaver,
+    mate,
+    out: @links_between(leaver, mate),
+    back: @links_between(mate, leaver),
+  }
+
   var left = List<Int>()
   for kind in kinds {
     if not @might_seat(kind, ways, edit answers) { left.push(kind) }
@@ -153,17 +162,17 @@ fn Eights.unhelped(self, kinds: [Int], taken: Int, mate: Int, edit answers: Answ
   left
 }
 
-// How `taken` could go out to another's seat, and `mate` could go back to a joiner's.
-data Ways { taken: Int, mate: Int, out: List<Link>, back: List<Link> }
+// How the leaver could go out to a partner's seat, and the mate could go back to a joiner's.
+data Ways { leaver: Int, mate: Int, out: List<Link>, back: List<Link> }
 
 // A figure eight by these ways might have a joiner of this kind.
 fn Eights.might_seat(self, kind: Int, ways: Ways, edit answers: Answers) -> Bool {
-  proved require @are_right(answers) and @are_mates(ways.taken, ways.mate)
-  proved require @are_between(ways.out, ways.taken, ways.mate)
-  proved require @are_between(ways.back, ways.mate, ways.taken)
-  claim @are_right(answers) and (result or not @has_eight_with(kind, ways.taken, ways.mate))
+  proved require @are_right(answers) and @are_mates(ways.leaver, ways.mate)
+  proved require @are_between(ways.out, ways.leaver, ways.mate)
+  proved require @are_between(ways.back, ways.mate, ways.leaver)
+  claim @are_right(answers) and (result or not @has_eight_with(kind, ways.leaver, ways.mate))
 
-  (taken, mate) = (ways.taken, ways.mate)
+  (leaver, mate) = (ways.leaver, ways.mate)
   ways_back = ways.back.filter(link => @kinds[link.to] == kind)
   if ways_back.is_empty() { return false }
 
@@ -172,24 +181,25 @@ fn Eights.might_seat(self, kind: Int, ways: Ways, edit answers: Answers) -> Bool
   for tried, link in ways.out {
     invariant @are_right(answers)
     invariant every done in ways.out[..tried] {
-      every joiner in joiners { not @is_eight(joiner, taken, done.to, mate) }
+      every joiner in joiners { not @is_eight(joiner, leaver, done.to, mate) }
     }
 
-    other = link.to
-    if not @keeps_mix(taken, mate, kind, @kinds[other], edit answers) { continue }
+    partner = link.to
+    if not @can_replace_both(leaver, mate, kind, @kinds[partner], edit answers) { continue }
     if has_plain_way_back and not link.needs_partner { return true }
 
-    // That leaves the two crews exchanging two people each.
-    crew = @offers_of[@seats[other].shift]
+    // One of the moves out of this crew needs a partner too, so the joiner and the partner have to
+    // be from one crew. Seen from there, they're the ones who leave.
+    crew = @offers_of[@seats[partner].shift]
     for at, joiner in crew {
       invariant @are_right(answers)
       invariant every done in crew[..at] {
-        not (joiners.has(done) and @is_eight(done, taken, other, mate))
+        not (joiners.has(done) and @is_eight(done, leaver, partner, mate))
       }
 
-      if joiner != other
+      if joiner != partner
           and joiners.has(joiner)
-          and @keeps_mix(other, joiner, @kinds[taken], @kinds[mate], edit answers) {
+          and @can_replace_both(partner, joiner, @kinds[leaver], @kinds[mate], edit answers) {
         return true
       }
     }
@@ -206,32 +216,43 @@ fn Eights.links_between(self, from: Int, to: Int) -> List<Link> {
   @links[from].filter(link => takers.has(link.to))
 }
 
-// The shift of offers `a` and `b` has its mix, if those of `for_a` and `for_b` take their seats.
-fn Eights.keeps_mix(self, a: Int, b: Int, for_a: Int, for_b: Int, edit answers: Answers) -> Bool {
-  proved require @are_right(answers) and @are_mates(a, b)
-  claim @are_right(answers) and (result or not @would_staff(a, b, for_a, for_b))
+// The crew has its mix once the joiner and the partner, or people of their kinds, have replaced the
+// leaver and the mate.
+fn Eights.can_replace_both(
+  self,
+  leaver: Int,
+  mate: Int,
+  joiner: Int,
+  partner: Int,
+  edit answers: Answers,
+) -> Bool {
+  proved require @are_right(answers) and @are_mates(leaver, mate)
+  claim @are_right(answers) and (result or not @would_staff(leaver, mate, joiner, partner))
 
-  question = (@peers[a], @peers[b], for_a, for_b)
+  question = (@peers[leaver], @peers[mate], joiner, partner)
   if answers.get(question) is some(answer) { return answer }
 
-  shift = @roster.shifts[@seats[a].shift]
-  crew = replaced(shift.crew, @seats[a], @seats[b], @seats[for_a], @seats[for_b])
+  shift = @roster.shifts[@seats[leaver].shift]
+  crew = replaced(shift.crew, @seats[leaver], @seats[mate], @seats[joiner], @seats[partner])
   answer = mix.has_mix(@squad, crew, shift.needs)
-  prove every one: Int {
-    every two: Int {
-      if @asks(question, one, two) and @would_staff(one, two, for_a, for_b) { answer }
+  prove every like_leaver: Int {
+    every like_mate: Int {
+      if @asks(question, like_leaver, like_mate)
+          and @would_staff(like_leaver, like_mate, joiner, partner) {
+        answer
+      }
     }
   } by {
-    peers_may_leave_instead(self, one, two, a, b, for_a, for_b)
+    peers_may_leave_instead(self, like_leaver, like_mate, leaver, mate, joiner, partner)
   }
 
   answers[question] = answer
   answer
 }
 
-fn replaced(crew: [Text], a: Seat, b: Seat, for_a: Seat, for_b: Seat) -> List<Text> {
+fn replaced(crew: [Text], leaver: Seat, mate: Seat, joiner: Seat, partner: Seat) -> List<Text> {
   crew.map(member => {
-    if member == a.volunteer { return for_a.volunteer }
-    if member == b.volunteer { for_b.volunteer } else { member }
+    if member == leaver.volunteer { return joiner.volunteer }
+    if member == mate.volunteer { partner.volunteer } else { member }
   })
 }

@@ -5,6 +5,7 @@
 import ./circles { Circles, Link }
 import ./draft { Draft }
 import ./openings { Openings }
+import ./partners { partnering }
 
 internal type Listing {
   circles: read Circles,
@@ -23,22 +24,33 @@ internal fn Listing.add_what_fits(edit self, edit draft: Draft) {
   for size in 2..@max_size + 1 {
     for first in 0..draft.offers.size {
       if draft.serves(first) { continue }
-
-      // Up to four, only a figure eight can make up for a move that spoils a mix.
-      found = @find(
-        first,
-        size,
-        edit draft,
-        Int.max_value(),
-        (from, to) => size > 4 or openings.keeps_mix(from, to),
-        (edit current, circle) => current.fits(circle),
-      )
-      eight = if size == 4 { openings.first_eight(first, edit draft) } else { none }
-      if [found, eight].filter_map(circle => circle).min() is some(circle) {
+      if @first_that_fits(first, size, edit openings, edit draft) is some(circle) {
         openings.add(circle, edit draft)
       }
     }
   }
+}
+
+// The first trade of this size that starts from this offer and fits the draft. A move that needs a
+// partner is only followed in circles that are too large for the openings to know about.
+fn Listing.first_that_fits(
+  edit self,
+  first: Int,
+  size: Int,
+  edit openings: Openings,
+  edit draft: Draft,
+) -> List<Int>? {
+  shapes = partnering(size)
+  found = @find(
+    first,
+    size,
+    edit draft,
+    Int.max_value(),
+    (from, to) => shapes is :in_any_shape or openings.fits_without_partner(from, to),
+    (edit current, circle) => current.fits(circle),
+  )
+  eight = if shapes is :only_in_eights { openings.first_eight(first, edit draft) } else { none }
+  [found, eight].filter_map(circle => circle).min()
 }
 
 // The trades that a plan is chosen from, in the order of the list.

@@ -1,17 +1,18 @@
 // What a draft still leaves open, for a search that only adds to it and is never cut short.
 //
-// The offers that are left over can have billions of circles that all spoil some mix. But a circle
-// of up to four either changes each crew once, so that each move can be judged by itself, or it's
-// one of the figure eights that eights.stet describes, which can be found as two swaps.
+// The offers that are left over can have billions of circles that all spoil some mix. But a move
+// that needs no partner can be judged by itself, and figure eights can be found without trying
+// circles. partners.stet explains both, and the words for the four people in a figure eight.
 import ./circles { Circles }
 import ./draft { Draft }
+import ./partners { eight_size }
 
 internal type Openings {
   circles: read Circles,
   blank: Draft,  // stays empty, to judge a circle by itself
   stand_ins: List<List<Int>>,  // by offer, the kinds that can take its seat without a partner
   fitting: List<List<Int>>,  // by offer, those of them that the draft has left room for
-  swaps: Map<Int, List<List<Int>>> = Map(),  // by offer, what `swaps_of` has found
+  known_joiners: Map<Int, List<List<Int>>> = Map(),  // by mate, what `plain_joiners` has found
 }
 
 // The draft starts out empty, and only `add` may change it.
@@ -28,7 +29,7 @@ internal fn Openings.new(circles: Circles, take blank: Draft) -> Openings {
 
 internal fn Openings.add(edit self, circle: [Int], edit draft: Draft) {
   draft.add(circle)
-  @swaps.clear()
+  @known_joiners.clear()
   for offer in circle.flat_map(member => copy draft.crew_of(member)) {
     @fitting[offer] = @stand_ins[offer].filter(
       kind => not draft.serves(offer) and draft.keeps_mix_with([(kind, offer)])
@@ -37,7 +38,7 @@ internal fn Openings.add(edit self, circle: [Int], edit draft: Draft) {
 }
 
 // As a trade's only change to that crew, the move keeps its mix, both with the draft and without.
-internal fn Openings.keeps_mix(self, from: Int, to: Int) -> Bool {
+internal fn Openings.fits_without_partner(self, from: Int, to: Int) -> Bool {
   @fitting[to].has(@blank.offers[from].kind)
 }
 
@@ -47,24 +48,26 @@ internal fn Openings.first_eight(edit self, first: Int, edit draft: Draft) -> Li
     second = link.to
     if second < first or not @is_open(first, second, edit draft) { continue }
 
+    // The first offer is the leaver, and the second is the partner.
     var found = List<List<Int>>()
     for mate in copy draft.crew_of(first) {
       if mate <= first or not @is_open(second, mate, edit draft) { continue }
-      for last in @fourths(first, second, mate, edit draft) {
-        found.push([first, second, mate, last])
+      for joiner in @joiners(first, second, mate, edit draft) {
+        found.push([first, second, mate, joiner])
       }
     }
 
-    for mate in copy draft.crew_of(second) {
-      if mate <= first or mate == second or not @is_open(mate, first, edit draft) { continue }
-      for third in @fourths(mate, first, second, edit draft) {
-        found.push([first, second, third, mate])
+    // Or the first is the partner, and the second is the mate.
+    for leaver in copy draft.crew_of(second) {
+      if leaver <= first or leaver == second or not @is_open(leaver, first, edit draft) { continue }
+      for joiner in @joiners(leaver, first, second, edit draft) {
+        found.push([first, second, joiner, leaver])
       }
     }
 
     for circle in found.sorted() {
       if circle.min() == first
-          and Set.of(circle.map(offer => draft.offers[offer].volunteer)).size == 4
+          and Set.of(circle.map(offer => draft.offers[offer].volunteer)).size == eight_size
           and draft.fits(circle)
           and @blank.fits(circle) {
         return circle
@@ -75,39 +78,48 @@ internal fn Openings.first_eight(edit self, first: Int, edit draft: Draft) -> Li
   none
 }
 
-// `one` takes the seat of `guest`, who takes that of `mate` in one's crew. These are the offers
-// that might close that circle: either in the guest's crew, or in one that changes only once.
-fn Openings.fourths(edit self, one: Int, guest: Int, mate: Int, edit draft: Draft) -> List<Int> {
+// The joiners who might complete a figure eight with these three. Each is either in the partner's
+// crew, or in one that changes only once.
+fn Openings.joiners(
+  edit self,
+  leaver: Int,
+  partner: Int,
+  mate: Int,
+  edit draft: Draft,
+) -> List<Int> {
   var found = List<Int>()
-  for other in copy draft.crew_of(guest) {
-    if other != guest and @is_open(mate, other, edit draft) and @is_open(other, one, edit draft) {
-      found.push(other)
+  for joiner in copy draft.crew_of(partner) {
+    if joiner != partner
+        and @is_open(mate, joiner, edit draft)
+        and @is_open(joiner, leaver, edit draft) {
+      found.push(joiner)
     }
   }
 
-  if not @keeps_mix(one, guest) { return found }
+  if not @fits_without_partner(leaver, partner) { return found }
 
-  if not @swaps.has(mate) { @swaps[mate] = @swaps_of(mate, edit draft) }
-  for alike in @swaps[mate] {
-    moves = [(guest, mate), (alike[0], one)]
+  if not @known_joiners.has(mate) { @known_joiners[mate] = @plain_joiners(mate, edit draft) }
+  for alike in @known_joiners[mate] {
+    moves = [(partner, mate), (alike[0], leaver)]
     if draft.keeps_mix_with(moves) and @blank.keeps_mix_with(moves) {
-      found += alike.filter(other => @circles.link(other, one) is not none)
+      found += alike.filter(joiner => @circles.link(joiner, leaver) is not none)
     }
   }
 
   found
 }
 
-// The offers whose seat this one could take, and that could come to its crew, grouped by kind.
-fn Openings.swaps_of(edit self, offer: Int, edit draft: Draft) -> List<List<Int>> {
-  crew = copy draft.crew_of(offer)
+// The joiners who could come to the mate's crew, and whose seat the mate could take without needing
+// a partner there, grouped by kind.
+fn Openings.plain_joiners(edit self, mate: Int, edit draft: Draft) -> List<List<Int>> {
+  crew = copy draft.crew_of(mate)
   var by_kind = Map<Int, List<Int>>()
-  for link in @circles.links[offer] {
-    other = link.to
-    if @keeps_mix(offer, other)
-        and draft.can_move(offer, other)
-        and crew.any(mate => mate != offer and @is_open(other, mate, edit draft)) {
-      by_kind.get_or_insert(draft.offers[other].kind, []).push(other)
+  for link in @circles.links[mate] {
+    joiner = link.to
+    if @fits_without_partner(mate, joiner)
+        and draft.can_move(mate, joiner)
+        and crew.any(leaver => leaver != mate and @is_open(joiner, leaver, edit draft)) {
+      by_kind.get_or_insert(draft.offers[joiner].kind, []).push(joiner)
     }
   }
 

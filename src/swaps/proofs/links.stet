@@ -35,7 +35,7 @@ internal spec fn may_keep_mix(
   squad: Squad,
 ) -> Bool {
   can_replace(seat.volunteer, taken, roster, squad)
-    or is_in_joint_trade(seat, taken, max_people, roster, squad)
+    or can_have_partner(seat, taken, max_people, roster, squad)
 }
 
 internal spec fn reaches(links: [Link], to: Int) -> Bool {
