@@ -101,6 +101,11 @@ fn links_from(
 }
 
 internal fn Circles.link(self, from: Int, to: Int) -> Link? {
+  claim match result {
+    some(link) => link.to == to and @links[from].has(link)
+    none => not reaches(@links[from], to)
+  }
+
   link = try @links[from].get(@links[from].partition_point(link => link.to < to))
   if link.to == to { link } else { none }
 }
@@ -155,7 +160,8 @@ internal fn Circles.propose(self, edit shortlist: Shortlist) {
       }
 
       var path: List<Link> = [Link { to: first, needs_partner: false }]
-      @propose_from(edit path, size, @moves_back_to(first, size), edit shortlist)
+      way_back = @way_back_to(first, size, (_, _) => true)
+      @propose_from(edit path, size, way_back.moves, edit shortlist)
       prove every listed in shortlist.trades { @comes_before(listed, size, first + 1) }
       if shortlist.is_full() {
         prove every trade: Trade {
@@ -199,7 +205,7 @@ fn Circles.propose_from(
   }
 
   if path.size == size {
-    if @close(path) is some(trade) { shortlist.consider(trade) }
+    if @closed_trade(path) is some(trade) { shortlist.consider(trade) }
     return
   }
 
@@ -242,8 +248,8 @@ fn Circles.propose_from(
   }
 }
 
-// Joins the ends of a path whose last offer is one move from its first.
-fn Circles.close(self, path: [Link]) -> Trade? {
+// The trade that a path makes, if its ends can be joined.
+fn Circles.closed_trade(self, path: [Link]) -> Trade? {
   proved require @has_offers(path)
   claim if result is some(trade) {
     trade.seats.size == path.size and trade.oldest_offer(@seats) == path[0].to
@@ -253,22 +259,37 @@ fn Circles.close(self, path: [Link]) -> Trade? {
     if @can_become(path, route, path.size) { result is some(trade) and @spells(route, trade) }
   }
 
-  links = @links[path[path.size - 1].to]
+  if @can_close(path) { @trade(path.map(link => link.to)) } else { none }
+}
+
+// The path's last offer has a link to its first, and no move of that circle lacks a partner.
+internal fn Circles.can_close(self, path: [Link]) -> Bool {
+  claim every route: List<Int> {
+    if @can_become(path, route, path.size) { result }
+  }
+
+  prove every route: List<Int> {
+    if @can_become(path, route, path.size) { @links_to(route, route[route.size - 1], 0) }
+  }
+
+  back = @link(path[path.size - 1].to, path[0].to) else return false
   var circle = copy path
-  circle[0].needs_partner = links[links.partition_point(link => link.to < path[0].to)].needs_partner
+  circle[0] = back
   prove every route: List<Int> {
     if @can_become(path, route, path.size) {
       @can_become(circle, route, path.size) and @lacking(circle) <= 0
     }
   } by {
-    prove @links_to(route, route[route.size - 1], 0)
     partners_have_room(self, circle, route)
   }
 
-  if @missing_partners(circle) > 0 { return none }
+  @missing_partners(circle) == 0
+}
 
+// The trade in which each of these offers takes the seat of the next.
+internal fn Circles.trade(self, circle: [Int]) -> Trade {
   // allow(slow-guard): a circle has only a few seats.
-  Trade { seats: circle.map(link => @seats[link.to]) }
+  Trade { seats: circle.map(offer => @seats[offer]) }
 }
 
 // How many of the path's shifts lack their mix unless the circle comes back to them.
@@ -281,23 +302,39 @@ internal fn Circles.missing_partners(self, path: [Link]) -> Int {
   )
 }
 
-// The fewest moves from each offer to `first`, by way of newer offers. It's none for an older
-// offer, and for one that's too far away to be in a circle of this size.
-fn Circles.moves_back_to(self, first: Int, size: Int) -> List<Int?> {
-  claim @are_moves_back(result, first, size)
+internal data WayBack {
+  moves: List<Int?>,  // by offer
+  work: Int,  // a unit for each offer, each link that was looked at and each that was followed
+}
+
+// The fewest moves from each offer to `first`, by way of newer offers and of links that are open.
+// It's none for an older offer, and for one that's too far away to be in a circle of this size.
+internal fn Circles.way_back_to(
+  self,
+  first: Int,
+  size: Int,
+  is_open: pure fn(Int, Int) -> Bool,
+) -> WayBack {
+  spec all_are_open = every from: Int {
+    every to: Int { is_open(from, to) }
+  }
+
+  claim if all_are_open { @are_moves_back(result.moves, first, size) }
 
   var moves: List<Int?> = List.filled(@seats.size, none), queue = Deque<(Int, Int)>()
+  var work = moves.size
   moves[first] = 0
   queue.push_back((first, 0))
   while queue.pop_front() is some((offer, distance)) and distance + 1 < size {
     invariant moves.size == @seats.size and moves[first] == 0
     invariant is_frontier(queue.items(), moves)
     invariant every reached, count in moves {
-      if count is some(steps) {
+      if all_are_open and count is some(steps) {
         queue.items().has((reached, steps)) or @has_takers_within(moves, reached, steps + 1, first)
       }
     }
 
+    work += @takers[offer].size
     spec earlier = moves
     for at, taker in @takers[offer] {
       invariant every other in 0..@seats.size {
@@ -310,22 +347,23 @@ fn Circles.moves_back_to(self, first: Int, size: Int) -> List<Int?> {
 
       invariant is_frontier([(offer, distance)] + queue.items(), moves)
       invariant every reached, count in moves {
-        if count is some(steps) and reached != offer {
+        if all_are_open and count is some(steps) and reached != offer {
           queue.items().has((reached, steps))
             or @has_takers_within(earlier, reached, steps + 1, first)
         }
       }
 
       invariant every done in @takers[offer][..at] {
-        if done > first { is_within(moves, done, distance + 1) }
+        if all_are_open and done > first { is_within(moves, done, distance + 1) }
       }
 
-      if taker > first and moves[taker] is none {
+      if taker > first and moves[taker] is none and is_open(taker, offer) {
+        work += 1
         moves[taker] = distance + 1
         queue.push_back((taker, distance + 1))
       }
     }
   }
 
-  moves
+  WayBack { moves, work }
 }

@@ -66,13 +66,20 @@ internal fn next_in(circle: [Int], at: Int) -> Int {
 
 // The offer isn't used yet, and the other one's shift is a full rest away from each shift that its
 // volunteer takes so far. No shift is that far from itself, so none is taken twice.
+internal fn Draft.is_free_to_move(self, offer: Int, to: Int) -> Bool {
+  not @serves(offer)
+    and @taken_hours[@offers[offer].volunteer].all(
+      hours => hours.is_clear_of(@offers[to].hours, @squad.min_rest)
+    )
+}
+
+// Asks `is_free_to_move`, and counts the work.
 internal fn Draft.can_move(edit self, offer: Int, to: Int) -> Bool {
   @work += 1
   if @serves(offer) { return false }
 
-  taken = @taken_hours[@offers[offer].volunteer][..]
-  @work += taken.size
-  taken.all(hours => hours.is_clear_of(@offers[to].hours, @squad.min_rest))
+  @work += @taken_hours[@offers[offer].volunteer].size
+  @is_free_to_move(offer, to)
 }
 
 // Unlike a missing mix, a clash can't be mended by adding more trades.

@@ -2,7 +2,6 @@ import ./circles { Circles }
 import ./listing { Listing }
 import ./model { World }
 import ./plan { Plan }
-import ./trade { Trade }
 
 test "an improved plan is allowed, and nearly always serves as many as the best" {
   var behind_at_first = 0, behind_at_last = 0
@@ -15,11 +14,7 @@ test "an improved plan is allowed, and nearly always serves as many as the best"
     listing.add_what_fits(edit draft)
 
     moves = improved(listing.pool(1000, Int.max_value()).circles, draft.moves, blank, 20_000)
-    plan = Plan {
-      trades: circles_of(moves)
-        .map(circle => Trade { seats: circle.map(offer => circles.seats[offer]) }),
-    }
-
+    plan = Plan { trades: circles_of(moves).map(circle => circles.trade(circle)) }
     expect plan.refusal(roster, squad) is none
     expect plan.served_count() > draft.served or moves == draft.moves
 

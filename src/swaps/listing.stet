@@ -1,7 +1,10 @@
 // Goes through the trades that `find_trades` lists, in the same order, as circles of numbers.
 //
-// A busy month has millions of them. `find_trades` builds and judges each one in full, and can't
-// pass over those that clash with a draft, so it would take minutes.
+// The way back to a circle's first offer, and the test that closes it, are those of circles.stet.
+// The walk is apart from that one, which is proved to miss nothing, and builds and judges each
+// trade in full. A busy month has millions of trades, so that would take minutes. This walk judges
+// them by their numbers, passes over those that clash with a draft, and stops at a limit on its
+// work. listing.tests checks that the two agree.
 import ./circles { Circles, Link }
 import ./draft { Draft }
 import ./openings { Openings }
@@ -94,13 +97,21 @@ fn Listing.find(
   size: Int,
   edit draft: Draft,
   max_work: Int,
-  is_worth_trying: fn(Int, Int) -> Bool,
+  is_worth_trying: pure fn(Int, Int) -> Bool,
   is_wanted: fn(edit Draft, [Int]) -> Bool,
 ) -> List<Int>? {
   can_start = @circles.links[first].any(link => link.to > first and is_worth_trying(first, link.to))
   if not can_start { return none }
 
-  moves_back = @moves_back_to(first, size, edit draft, is_worth_trying)
+  way_back = @circles.way_back_to(
+    first,
+    size,
+    (from, to) => not draft.serves(from)
+      and is_worth_trying(from, to)
+      and draft.is_free_to_move(from, to),
+  )
+  draft.work += way_back.work
+
   var path: List<Link> = [Link { to: first, needs_partner: false }], tried = List.filled(size, 0)
   while path.last() is some(last) and draft.work <= max_work {
     from = last.to
@@ -112,7 +123,7 @@ fn Listing.find(
 
     tried[path.size - 1] += 1
     draft.work += 1
-    if not (moves_back[link.to] is some(moves) and path.size + moves <= size) { continue }
+    if not (way_back.moves[link.to] is some(moves) and path.size + moves <= size) { continue }
     if path.any(step => draft.offers[step.to].volunteer == draft.offers[link.to].volunteer) {
       continue
     }
@@ -122,7 +133,7 @@ fn Listing.find(
     path.push(link)
     draft.work += 4 * path.size
     if path.size == size {
-      if @close(path) is some(circle) and is_wanted(edit draft, circle) { return circle }
+      if @listed_circle(path) is some(circle) and is_wanted(edit draft, circle) { return circle }
     } else if path.size + @circles.missing_partners(path) <= size {
       continue
     }
@@ -133,41 +144,9 @@ fn Listing.find(
   none
 }
 
-// The fewest moves from each offer to `first`, by way of newer offers that aren't served yet. It's
-// none for an offer that's too far away to be in a circle of this size.
-fn Listing.moves_back_to(
-  self,
-  first: Int,
-  size: Int,
-  edit draft: Draft,
-  is_worth_trying: fn(Int, Int) -> Bool,
-) -> List<Int?> {
-  var moves: List<Int?> = List.filled(draft.offers.size, none), queue = Deque<(Int, Int)>()
-  draft.work += moves.size
-  queue.push_back((first, 0))
-  while queue.pop_front() is some((offer, distance)) and distance + 1 < size {
-    draft.work += @circles.takers[offer].size
-    for taker in @circles.takers[offer] {
-      if taker > first
-          and moves[taker] is none
-          and not draft.serves(taker)
-          and is_worth_trying(taker, offer)
-          and draft.can_move(taker, offer) {
-        moves[taker] = distance + 1
-        queue.push_back((taker, distance + 1))
-      }
-    }
-  }
-
-  moves
-}
-
-// Joins the ends of a path whose last offer is one move from its first, if that's a listed trade.
-fn Listing.close(edit self, path: [Link]) -> List<Int>? {
-  links = @circles.links[path[path.size - 1].to]
-  var closed = copy path
-  closed[0] = links[links.partition_point(link => link.to < path[0].to)]
-  if @circles.missing_partners(closed) > 0 { return none }
+// The circle that a path makes, if its ends can be joined and that's a listed trade.
+fn Listing.listed_circle(edit self, path: [Link]) -> List<Int>? {
+  if not @circles.can_close(path) { return none }
 
   circle = path.map(link => link.to)
   if @blank.fits(circle) and not @has_earlier_twin(circle) { circle } else { none }

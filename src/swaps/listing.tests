@@ -4,7 +4,7 @@ import ./search
 import ./trade { Trade }
 
 fn as_trades(found: [List<Int>], circles: Circles) -> List<Trade> {
-  found.map(circle => Trade { seats: circle.map(offer => circles.seats[offer]) })
+  found.map(circle => circles.trade(circle))
 }
 
 test "a whole pool is what find_trades lists, and one that's cut short says so" {

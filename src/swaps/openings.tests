@@ -43,8 +43,7 @@ test "adding what fits keeps the same figure eights as going down the list" {
     var draft = Draft(circles.seats, roster, squad)
     var listing = Listing(circles, draft)
     listing.add_what_fits(edit draft)
-    expect circles_of(draft.moves).map(circle => circle.map(offer => circles.seats[offer]))
-      == kept.map(trade => trade.seats)
+    expect circles_of(draft.moves).map(circle => circles.trade(circle)) == kept
 
     for trade in kept {
       if trade.seats.size == 4 {

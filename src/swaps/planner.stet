@@ -8,7 +8,6 @@ import ./plan { Plan }
 import ./roster { Roster }
 import ./search { CircleSize, default_max_people }
 import ./squad { Squad }
-import ./trade { Trade }
 
 pub data Proposal {
   plan: Plan,     // with its trades in the order of `find_trades`
@@ -42,11 +41,7 @@ pub fn best_plan(
   var exact = Exact(pool.circles, draft.moves, blank, effort)
   is_best = pool.is_whole and exact.finishes()
   moves = if is_best { exact.best } else { improved(pool.circles, exact.best, blank, effort / 4) }
-  plan = Plan {
-    trades: circles_of(moves)
-      .map(circle => Trade { seats: circle.map(offer => circles.seats[offer]) }),
-  }
-
+  plan = Plan { trades: circles_of(moves).map(circle => circles.trade(circle)) }
   if plan.refusal(roster, squad) is not none { panic("the search made a plan that isn't allowed") }
   Proposal { plan, is_best }
 }
