@@ -14,8 +14,9 @@ part proofs/links, proofs/pruning, proofs/routes, proofs/ranking
 internal type Circles {
   pub readonly max_people: Int,
   pub readonly seats: List<Seat>,
-  pub readonly links: List<List<Link>>,
-  pub readonly takers: List<List<Int>>,
+  pub readonly offers_of: Map<Text, List<Int>>,  // by shift
+  pub readonly links: List<List<Link>>,          // by offer, the seats that it could take
+  pub readonly takers: List<List<Int>>,          // by offer, everyone who could take its seat
 }
   claim @seats.all_distinct(seat => seat)
   claim @links.size == @seats.size and @takers.size == @seats.size
@@ -47,7 +48,7 @@ internal fn Circles.new(roster: Roster, squad: Squad, max_people: Int) -> Circle
   }
 
   takers = takers_by(links)
-  Circles { max_people, seats, links, takers }
+  Circles { max_people, seats, offers_of, links, takers }
 }
 
 // The moves that the volunteer in this seat could make, in the order of the offers they lead to.

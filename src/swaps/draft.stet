@@ -3,61 +3,64 @@
 // An offer is its number in `Circles.seats`, and a circle is a list of offers. A draft only holds
 // trades that are allowed by themselves. Each of those already keeps its people clear of their
 // other shifts, so just two things are left to test: the shifts that one person takes, and the mix.
+import ./circles { Circles }
 import ./kinds { kinds_of }
 import ./mix
-import ./roster { Hours, Roster, Seat }
+import ./roster { Hours, Roster }
 import ./squad { Squad }
 
 // For each offer that's served, the offer whose seat it takes.
 internal type Moves = List<Int?>
 
-// What a draft needs to know of an offer. Equal values have equal numbers.
+// What a draft needs to know of an offer. Equal values have equal numbers, and a shift's is its
+// place in `Circles.offers_of`.
 internal data Offer { volunteer: Int, kind: Int, shift: Int, hours: Hours }
 
 internal type Draft {
   roster: read Roster,
   squad: read Squad,
-  seats: [Seat],
+  circles: read Circles,
   pub readonly offers: List<Offer>,
-  pub readonly offers_by_shift: List<List<Int>>,
   pub readonly moves: Moves,
   pub readonly served: Int = 0,
   pub work: Int = 0,               // counts the steps of whatever search is using the draft
-  takers: List<Int?>,              // for each offer that's served, the offer that takes its seat
+  taken_by: List<Int?>,            // for each offer that's served, the offer that takes its seat
   taken_hours: List<List<Hours>>,  // by volunteer
   known_mixes: Map<List<Int>, Bool> = Map(),
 }
 
-internal fn Draft.new(seats: [Seat], roster: Roster, squad: Squad) -> Draft {
-  var volunteers = Map<Text, Int>(), shifts = Map<Text, Int>()
+internal fn Draft.new(circles: Circles, roster: Roster, squad: Squad) -> Draft {
+  seats = circles.seats[..]
+  var volunteers = Map<Text, Int>()
   kinds = kinds_of(seats, roster, squad)
   offers = List.filled_by(seats.size, number => {
     seat = seats[number]
     Offer {
       volunteer: number_of(seat.volunteer, edit volunteers),
       kind: kinds[number],
-      shift: number_of(seat.shift, edit shifts),
+      shift: circles.offers_of.position(seat.shift) else panic("the shift has this offer"),
       hours: roster.shifts[seat.shift].hours,
     }
   })
 
-  var offers_by_shift = List.filled(shifts.size, List<Int>())
-  for number, offer in offers { offers_by_shift[offer.shift].push(number) }
-
   moves: Moves = List.filled(seats.size, none)
   taken_hours = List.filled(volunteers.size, List<Hours>())
-  Draft { roster, squad, seats, offers, offers_by_shift, moves, takers: moves, taken_hours }
+  Draft { roster, squad, circles, offers, moves, taken_by: moves, taken_hours }
 }
 
-fn number_of<T: Key + Owned + Copy>(value: T, edit numbers: Map<T, Int>) -> Int {
+fn number_of(name: Text, edit numbers: Map<Text, Int>) -> Int {
   next = numbers.size
-  numbers.get_or_insert(value, next)
+  numbers.get_or_insert(name, next)
 }
 
 internal fn Draft.serves(self, offer: Int) -> Bool { @moves[offer] is not none }
 
+internal fn Draft.shift_count(self) -> Int { @circles.offers_of.size }
+
+internal fn Draft.offers_of(self, shift: Int) -> [Int] { @circles.offers_of.value_at(shift) }
+
 // The offers of this one's shift.
-internal fn Draft.crew_of(self, offer: Int) -> [Int] { @offers_by_shift[@offers[offer].shift] }
+internal fn Draft.crew_of(self, offer: Int) -> [Int] { @offers_of(@offers[offer].shift) }
 
 // The offer whose seat is taken by the one at this place in the circle.
 internal fn next_in(circle: [Int], at: Int) -> Int {
@@ -95,7 +98,7 @@ internal fn Draft.clashes_with(edit self, circle: [Int]) -> Bool {
 internal fn Draft.add(edit self, circle: [Int]) {
   for at, offer in circle {
     to = next_in(circle, at)
-    (@moves[offer], @takers[to]) = (to, offer)
+    (@moves[offer], @taken_by[to]) = (to, offer)
     @taken_hours[@offers[offer].volunteer].push(@offers[to].hours)
   }
 
@@ -106,7 +109,7 @@ internal fn Draft.add(edit self, circle: [Int]) {
 internal fn Draft.remove(edit self, circle: [Int]) {
   for at, offer in circle {
     to = next_in(circle, at)
-    (@moves[offer], @takers[to]) = (none, none)
+    (@moves[offer], @taken_by[to]) = (none, none)
     edit taken = @taken_hours[@offers[offer].volunteer]
     _ = taken.swap_remove(taken.find(@offers[to].hours) else panic("the circle was added"))
   }
@@ -131,30 +134,31 @@ internal fn Draft.keeps_mixes(edit self, offers: [Int]) -> Bool {
 
 // As `keeps_mix`, if these offers also took those seats, which are free and in one crew.
 internal fn Draft.keeps_mix_with(edit self, moves: [(Int, Int)]) -> Bool {
-  for (offer, to) in moves { @takers[to] = offer }
+  for (offer, to) in moves { @taken_by[to] = offer }
   is_staffed = @keeps_mix(@offers[moves[0].1].shift)
-  for (_, to) in moves { @takers[to] = none }
+  for (_, to) in moves { @taken_by[to] = none }
   is_staffed
 }
 
 // The draft leaves this shift alone, or with its mix.
 internal fn Draft.keeps_mix(edit self, shift: Int) -> Bool {
-  offers = @offers_by_shift[shift][..]
+  offers = @circles.offers_of.value_at(shift)[..]
   @work += offers.size
 
   // A crew that changes just once does so in a trade that's allowed by itself.
-  if offers.count(offer => @takers[offer] is not none) < 2 { return true }
+  if offers.count(offer => @taken_by[offer] is not none) < 2 { return true }
 
   // Only the crew's qualifications matter, so the same few questions keep coming up.
-  var question = offers.map(offer => @offers[@takers[offer] else offer].kind)
+  var question = offers.map(offer => @offers[@taken_by[offer] else offer].kind)
   question.push(shift)
   @work += 4 * question.size
   if @known_mixes.get(question) is some(answer) { return answer }
 
-  was = @roster.shifts[@seats[offers[0]].shift]
+  seats = @circles.seats[..]
+  was = @roster.shifts[seats[offers[0]].shift]
   crew = was.crew.map(member => {
-    offer = offers.first_where(offer => @seats[offer].volunteer == member) else return member
-    @seats[@takers[offer] else offer].volunteer
+    offer = offers.first_where(offer => seats[offer].volunteer == member) else return member
+    seats[@taken_by[offer] else offer].volunteer
   })
 
   answer = mix.has_mix(@squad, crew, was.needs)

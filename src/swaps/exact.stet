@@ -117,10 +117,10 @@ fn Exact.outlook(edit self, goal: Int, trades: [Int]) -> Outlook {
   }
 
   @draft.work += 20 * offers.size
-  for shift in 0..@draft.offers_by_shift.size {
-    is_settled = @draft.offers_by_shift[shift].all(offer => choices[offer].is_empty())
+  for shift in 0..@draft.shift_count() {
+    is_settled = @draft.offers_of(shift).all(offer => choices[offer].is_empty())
     if is_settled and not @draft.keeps_mix(shift) {
-      for offer in @draft.offers_by_shift[shift] { @failures[offer] += 1 }
+      for offer in @draft.offers_of(shift) { @failures[offer] += 1 }
       return :hopeless
     }
   }

@@ -9,7 +9,7 @@ test "an improved plan is allowed, and nearly always serves as many as the best"
     world = World(u64(seed))
     (roster, squad) = (world.as_roster(), world.as_squad())
     circles = Circles(roster, squad, 4)
-    blank = Draft(circles.seats, roster, squad)
+    blank = Draft(circles, roster, squad)
     var listing = Listing(circles, blank), draft = copy blank
     listing.add_what_fits(edit draft)
 

@@ -13,7 +13,7 @@ test "a whole pool is what find_trades lists, and one that's cut short says so" 
     (roster, squad) = (world.as_roster(), world.as_squad())
     circles = Circles(roster, squad, 2 + seed % 6)
     listed = search.find_trades(roster, squad, circles.max_people)
-    var listing = Listing(circles, Draft(circles.seats, roster, squad))
+    var listing = Listing(circles, Draft(circles, roster, squad))
     whole = listing.pool(listed.size, Int.max_value())
     expect whole.is_whole and as_trades(whole.circles, circles) == listed
 
@@ -29,7 +29,7 @@ test "adding what fits agrees with the model" {
     world = World(u64(seed))
     (roster, squad) = (world.as_roster(), world.as_squad())
     circles = Circles(roster, squad, 4)
-    var draft = Draft(circles.seats, roster, squad)
+    var draft = Draft(circles, roster, squad)
     var listing = Listing(circles, draft)
     listing.add_what_fits(edit draft)
     expect as_trades(circles_of(draft.moves), circles) == as_plan(world.first_come_plan(4)).trades

@@ -40,7 +40,7 @@ test "adding what fits keeps the same figure eights as going down the list" {
       if Plan { trades: kept + [trade] }.refusal(roster, squad) is none { kept.push(trade) }
     }
 
-    var draft = Draft(circles.seats, roster, squad)
+    var draft = Draft(circles, roster, squad)
     var listing = Listing(circles, draft)
     listing.add_what_fits(edit draft)
     expect circles_of(draft.moves).map(circle => circles.trade(circle)) == kept

@@ -33,7 +33,7 @@ pub fn best_plan(
   claim result.plan.is_allowed(roster, squad)
 
   circles = Circles(roster, squad, max_people)
-  blank = Draft(circles.seats, roster, squad)
+  blank = Draft(circles, roster, squad)
   var listing = Listing(circles, blank), draft = copy blank
   listing.add_what_fits(edit draft)
 

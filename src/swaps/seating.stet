@@ -6,13 +6,13 @@
 internal type Seating {
   choices: [List<Int>],         // for each offer, those whose seats it could take
   pub readonly count: Int = 0,  // how many offers have a seat
-  takers: List<Int?>,           // by seat
+  taken_by: List<Int?>,         // by seat
   asked_at: List<Int?>,         // by seat, the count when it was last asked for
 }
 
 internal fn Seating.new(choices: [List<Int>]) -> Seating {
   nobody: List<Int?> = List.filled(choices.size, none)
-  Seating { choices, takers: nobody, asked_at: nobody }
+  Seating { choices, taken_by: nobody, asked_at: nobody }
 }
 
 // Returns whether this offer can have a seat as well as all those that have one.
@@ -25,10 +25,10 @@ internal fn Seating.add(edit self, offer: Int, edit work: Int) -> ignorable Bool
 fn Seating.move(edit self, offer: Int, edit work: Int) -> Bool {
   seats = @choices[offer][..]
   work += seats.size
-  seat = seats.first_where(seat => @takers[seat] is none)
+  seat = seats.first_where(seat => @taken_by[seat] is none)
     else seats.first_where(seat => @free(seat, edit work))
     else return false
-  @takers[seat] = offer
+  @taken_by[seat] = offer
   true
 }
 
@@ -36,5 +36,5 @@ fn Seating.move(edit self, offer: Int, edit work: Int) -> Bool {
 fn Seating.free(edit self, seat: Int, edit work: Int) -> Bool {
   if @asked_at[seat] == @count { return false }
   @asked_at[seat] = @count
-  @takers[seat] is some(taker) and @move(taker, edit work)
+  @taken_by[seat] is some(taker) and @move(taker, edit work)
 }
