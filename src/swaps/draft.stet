@@ -8,6 +8,7 @@ import ./kinds { kinds_of }
 import ./mix
 import ./roster { Hours, Roster }
 import ./squad { Squad }
+import ./work { per_qualification, per_question_item }
 
 // For each offer that's served, the offer whose seat it takes.
 internal type Moves = List<Int?>
@@ -23,7 +24,7 @@ internal type Draft {
   pub readonly offers: List<Offer>,
   pub readonly moves: Moves,
   pub readonly served: Int = 0,
-  pub work: Int = 0,               // counts the steps of whatever search is using the draft
+  pub work: Int = 0,               // done by whatever search is using the draft (see work.stet)
   taken_by: List<Int?>,            // for each offer that's served, the offer that takes its seat
   taken_hours: List<List<Hours>>,  // by volunteer
   known_mixes: Map<List<Int>, Bool> = Map(),
@@ -151,7 +152,7 @@ internal fn Draft.keeps_mix(edit self, shift: Int) -> Bool {
   // Only the crew's qualifications matter, so the same few questions keep coming up.
   var question = offers.map(offer => @offers[@taken_by[offer] else offer].kind)
   question.push(shift)
-  @work += 4 * question.size
+  @work += per_question_item * question.size
   if @known_mixes.get(question) is some(answer) { return answer }
 
   seats = @circles.seats[..]
@@ -162,7 +163,7 @@ internal fn Draft.keeps_mix(edit self, shift: Int) -> Bool {
   })
 
   answer = mix.has_mix(@squad, crew, was.needs)
-  @work += 20 * crew.size * (was.needs.size + 1)
+  @work += per_qualification * crew.size * (was.needs.size + 1)
   @known_mixes[question] = answer
   answer
 }

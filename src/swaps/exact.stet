@@ -5,6 +5,7 @@
 // trade is its place in the pool.
 import ./draft { Draft, Moves, circle_of, next_in }
 import ./seating { Seating }
+import ./work { per_choice, per_new_list }
 
 internal type Exact {
   pool: [List<Int>],
@@ -113,10 +114,10 @@ fn Exact.outlook(edit self, goal: Int, trades: [Int]) -> Outlook {
   for trade in trades {
     circle = @pool[trade][..]
     for at, offer in circle { choices[offer].push(next_in(circle, at)) }
-    @draft.work += 3 * circle.size
+    @draft.work += per_choice * circle.size
   }
 
-  @draft.work += 20 * offers.size
+  @draft.work += per_new_list * offers.size
   for shift in 0..@draft.shift_count() {
     is_settled = @draft.offers_of(shift).all(offer => choices[offer].is_empty())
     if is_settled and not @draft.keeps_mix(shift) {

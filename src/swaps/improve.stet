@@ -5,6 +5,7 @@
 // an offer, since that's how the plan gets out of a dead end.
 import random
 import ./draft { Draft, Moves, circle_of, circles_of }
+import ./work { per_new_list }
 
 const one_loss_in = 30  // how rarely a round that loses an offer is kept
 
@@ -52,7 +53,7 @@ fn Improver.try_serving(edit self, offer: Int) {
     dropped.push(circle)
   }
 
-  @draft.work += 20 * (dropped.size + 1)
+  @draft.work += per_new_list * (dropped.size + 1)
   if not @draft.clashes_with(forced) {
     @draft.add(forced)
     var freed = dropped.join([])

@@ -9,6 +9,7 @@ import ./circles { Circles, Link }
 import ./draft { Draft }
 import ./openings { Openings }
 import ./partners { partnering }
+import ./work { per_path_item }
 
 internal type Listing {
   circles: read Circles,
@@ -103,6 +104,7 @@ fn Listing.find(
   can_start = @circles.links[first].any(link => link.to > first and is_worth_trying(first, link.to))
   if not can_start { return none }
 
+  // `is_free_to_move` would rule out a served offer too, but that's the quickest test.
   way_back = @circles.way_back_to(
     first,
     size,
@@ -131,7 +133,7 @@ fn Listing.find(
     if not (is_worth_trying(from, link.to) and draft.can_move(from, link.to)) { continue }
 
     path.push(link)
-    draft.work += 4 * path.size
+    draft.work += per_path_item * path.size
     if path.size == size {
       if @listed_circle(path) is some(circle) and is_wanted(edit draft, circle) { return circle }
     } else if path.size + @circles.missing_partners(path) <= size {
