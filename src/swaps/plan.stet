@@ -1,8 +1,10 @@
 // Several trades that are made as one, and the judgment of whether a roster allows them.
+// moving.stet says how the job is divided between trades and plans.
 import ./mix
+import ./moving { disagreement, move_everyone, seat_refusal }
 import ./roster { Fault, Roster, Seat }
 import ./squad { Squad }
-import ./trade { Refusal, Trade, disagreement, move_deserves }
+import ./trade { Refusal, Trade, move_deserves }
 
 part proofs/plan
 
@@ -129,14 +131,8 @@ pub fn Plan.refusal(self, roster: Roster, squad: Squad) -> Refusal? {
   claim (result is none) == @is_allowed(roster, squad)
   claim if result is some(refusal) { @deserves(roster, squad, refusal) }
 
-  if @failing_seat(seat => roster.works(seat.volunteer, seat.shift)) is some(lost) {
-    return :not_on_shift(lost)
-  }
-
-  if @failing_seat(seat => not roster.has_started(seat.shift)) is some(late) {
-    return :already_started(late.shift)
-  }
-
+  seats = @seats()
+  if seat_refusal(seats, roster) is some(refusal) { return refusal }
   if @repetition() is some(refusal) { return refusal }
   for done, trade in @trades {
     invariant every earlier in @trades[..done] { @lets_move(earlier, roster, squad) }
@@ -144,23 +140,15 @@ pub fn Plan.refusal(self, roster: Roster, squad: Squad) -> Refusal? {
     if @trade_refusal(trade, roster, squad) is some(refusal) { return refusal }
   }
 
-  short = try @failing_seat(seat => @leaves_mix(roster, squad, seat.shift))
+  short = try seats.first_where(seat => not @leaves_mix(roster, squad, seat.shift))
   :would_leave(:lacks_mix(short.shift))
 }
 
-// The first seat in the plan that doesn't pass the test.
-fn Plan.failing_seat(self, passes: pure fn(Seat) -> Bool) -> Seat? {
-  claim (result is none) == every trade in @trades {
-    every seat in trade.seats { passes(seat) }
-  }
+// The seats that are given up, in the order of the trades.
+fn Plan.seats(self) -> List<Seat> {
+  claim every seat: Seat { result.has(seat) == @gives_up(seat) }
 
-  claim if result is some(seat) { @gives_up(seat) and not passes(seat) }
-
-  for trade in @trades {
-    if trade.seats.first_where(seat => not passes(seat)) is some(seat) { return seat }
-  }
-
-  none
+  @trades.flat_map(trade => trade.seats)
 }
 
 // Finds someone who gives up or takes the same shift in two trades.
@@ -234,8 +222,7 @@ fn Plan.move_refusal(self, roster: Roster, squad: Squad, seat: Seat, destination
 fn Plan.leaves_mix(self, roster: Roster, squad: Squad, id: Str) -> Bool {
   claim result == @would_staff(roster, squad, id)
 
-  roster.shifts.get(id) is some(shift)
-    and mix.has_mix(squad, shift.crew.map(member => @successor(member, id)), shift.needs)
+  moving.leaves_mix(roster, squad, id, member => @successor(member, id))
 }
 
 // `after` has the same shifts as `before`, with everyone in the plan moved, and nobody else.
@@ -292,11 +279,7 @@ pub fn Plan.apply(self, edit roster: Roster, squad: Squad) fails Refusal {
 
   if @refusal(roster, squad) is some(refusal) { fail refusal }
 
-  for id, edit shift in roster.shifts {
-    shift.crew = shift.crew.map(member => @successor(member, id))
-  }
-
-  roster.offers.retain((seat, _) => not @ends_offer(seat))
+  move_everyone(edit roster, (member, id) => @successor(member, id), seat => @ends_offer(seat))
   prove @leads_to(old roster, roster)
   proof judgment_is_of_the_result(self, old roster, roster, squad)
   proof moves_only_the_traders(self, old roster, roster)

@@ -1,5 +1,7 @@
-// A trade, and the judgment of whether a roster allows it.
+// A trade, and the judgment of whether a roster allows it. moving.stet says how the job is divided
+// between trades and plans.
 import ./mix
+import ./moving { disagreement, move_everyone, seat_refusal }
 import ./roster { Fault, Roster, Seat, rested_stay_rested }
 import ./squad { Squad }
 
@@ -155,15 +157,7 @@ pub fn Trade.refusal(self, roster: Roster, squad: Squad) -> Refusal? {
   claim (result is none) == @is_allowed(roster, squad)
   claim if result is some(refusal) { @deserves(roster, squad, refusal) }
 
-  if @seats.first_where(seat => not roster.works(seat.volunteer, seat.shift)) is some(lost) {
-    return :not_on_shift(lost)
-  }
-
-  // Each shift that's taken is one that's given up, so this covers both.
-  if @seats.first_where(seat => roster.has_started(seat.shift)) is some(late) {
-    return :already_started(late.shift)
-  }
-
+  if seat_refusal(@seats, roster) is some(refusal) { return refusal }
   for at, seat in @seats {
     if move_refusal(roster, squad, seat, @destination(at)) is some(refusal) { return refusal }
   }
@@ -219,20 +213,10 @@ fn move_refusal(roster: Roster, squad: Squad, seat: Seat, destination: Str) -> R
   :would_leave(:short_rest(seat.volunteer, too_close, destination))
 }
 
-// Says why the volunteer's offer doesn't cover this move, or that the destination isn't new to
-// them.
-internal fn disagreement(roster: Roster, seat: Seat, destination: Str) -> Refusal? {
-  accepted = roster.offers.get(seat) else return :not_offered(seat)
-  if not accepted.has(destination) { return :not_accepted(seat, destination) }
-  if not roster.works(seat.volunteer, destination) { return none }
-  :already_on_shift(Seat { ..seat, shift: destination })
-}
-
 internal fn Trade.leaves_mix(self, roster: Roster, squad: Squad, id: Str) -> Bool {
   claim result == @would_staff(roster, squad, id)
 
-  roster.shifts.get(id) is some(shift)
-    and mix.has_mix(squad, shift.crew.map(member => @successor(member, id)), shift.needs)
+  moving.leaves_mix(roster, squad, id, member => @successor(member, id))
 }
 
 // `after` has the same shifts as `before`, with everyone in the trade moved, and nobody else.
@@ -302,11 +286,7 @@ pub fn Trade.apply(self, edit roster: Roster, squad: Squad) fails Refusal {
 
   if @refusal(roster, squad) is some(refusal) { fail refusal }
 
-  for id, edit shift in roster.shifts {
-    shift.crew = shift.crew.map(member => @successor(member, id))
-  }
-
-  roster.offers.retain((seat, _) => not @ends_offer(seat))
+  move_everyone(edit roster, (member, id) => @successor(member, id), seat => @ends_offer(seat))
   prove @leads_to(old roster, roster)
   proof judgment_is_of_the_result(self, old roster, roster, squad)
   proof moves_only_the_traders(self, old roster, roster)
