@@ -3,6 +3,7 @@ import cli
 import io
 import system
 import time
+import ./parsing
 import ./swaps/documents { Rules }
 import ./swaps/plan { Plan }
 import ./swaps/planner
@@ -116,15 +117,7 @@ fn plan_trades(rules: Rules, roster_file: cli.File, options: PlanOptions) -> u8 
 
   proposal = planner.best_plan(roster, rules.squad, options.max_people)
   print_trades(proposal.plan.trades)
-  unserved = proposal.plan.unserved_offers(roster)
-  for seat in unserved { Console.print("# {seat.volunteer} keeps {seat.shift}") }
-
-  served = proposal.plan.served_count()
-  Console.print("# Offers served: {served} of {served + unserved.size}")
-  if not proposal.is_best {
-    Console.print("# The search was cut short, so a better plan may exist.")
-  }
-
+  Console.print(wording.plan_summary(proposal, roster))
   0
 }
 
@@ -136,7 +129,7 @@ fn apply_plan_file(
 ) -> u8 {
   source = read(plan_file)
   rules = load_rules(squad_file)
-  plan = wording.read_plan(source, rules.squad) catch e {
+  plan = parsing.read_plan(source, rules.squad) catch e {
     fail mistake_in(plan_file, "line {e.line_number}: {e.reason}")
   }
 
@@ -185,7 +178,7 @@ fn save_plan(rules: Rules, roster_file: cli.File, plan: Plan, now: Moment?) {
 }
 
 fn apply_trade(rules: Rules, roster_file: cli.File, words: [Text], now: Moment?) -> u8 {
-  trade = wording.read_trade(words) else fail Unusable { message: wording.trade_usage }
+  trade = parsing.read_trade(words) else fail Unusable { message: parsing.trade_usage }
   apply_plan(rules, roster_file, Plan { trades: [trade] }, now, "trade")
 }
 

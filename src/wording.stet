@@ -1,10 +1,9 @@
-// Puts trades, faults, stale offers and refusals into words for the coordinator, and reads
-// trades back.
+// Puts trades, plans, faults, stale offers and refusals into words for the coordinator.
+// parsing.stet reads trades and plans back.
 import shlex
-import ./swaps/plan { Plan }
-import ./swaps/roster { Fault, Seat }
-import ./swaps/squad { Squad }
-import ./swaps/trade { Refusal, Trade, is_circle }
+import ./swaps/planner { Proposal }
+import ./swaps/roster { Fault, Roster, Seat }
+import ./swaps/trade { Refusal, Trade }
 
 pub fn fault(found: Fault) -> Text {
   match found {
@@ -49,48 +48,16 @@ pub fn arguments(trade: Trade) -> Text {
   if looks_like_option { "-- {words}" } else { words }
 }
 
-pub const trade_usage =
-  "a trade is two or more different volunteers, each followed by the shift they give up"
+// The lines that follow a plan's trades. They're comments, so that the plan can be read back.
+pub fn plan_summary(proposal: Proposal, roster: Roster) -> Text {
+  unserved = proposal.plan.unserved_offers(roster)
+  var lines = unserved.map(seat => "# {seat.volunteer} keeps {seat.shift}")
 
-pub fn read_trade(words: [Text]) -> Trade? {
-  if words.size % 2 != 0 { return none }
-  seats = words.chunks(2).map(pair => Seat { volunteer: pair[0], shift: pair[1] })
-  if is_circle(seats) { Trade { seats } } else { none }
-}
-
-// Reads what `arguments` wrote.
-fn read_arguments(line: Str) -> Trade? {
-  words = try shlex.split(line)
-  read_trade(if words.first() == "--" { words[1..] } else { words[..] })
-}
-
-// The text reads as a line of `moves`. Names can have any words in them, so a trade between the
-// squad's volunteers might read that way too, and then it's a trade.
-fn is_move(text: Str, squad: Squad) -> Bool {
-  (_, some(shifts)) = text.cut_text(" gives up ") else return false
-  is_trade = read_arguments(text) is some(trade)
-    and trade.seats.all(seat => squad.qualifications.has(seat.volunteer))
-  shifts.trim().contains(" and takes ") and not is_trade
-}
-
-pub data BadLine { line_number: Int, reason: Text }
-
-const indent = ascii_set(" \t")
-
-// A name that begins with a space or a # is quoted, so its trade is never taken for a comment.
-pub fn read_plan(source: Str, squad: Squad) -> Plan fails BadLine {
-  var trades = List<Trade>()
-  for index, line in source.replace("\r\n", "\n").replace("\r", "\n").lines() {
-    line_number = index + 1
-    text = line.trim_start_chars(indent)
-    if text.is_blank() or text.starts_with("#") { continue }
-
-    if text == line {
-      trades.push(read_arguments(line) else fail BadLine { line_number, reason: trade_usage })
-    } else if not is_move(text, squad) {
-      fail BadLine { line_number, reason: "it's indented; remove the indent, or begin it with #" }
-    }
+  served = proposal.plan.served_count()
+  lines.push("# Offers served: {served} of {served + unserved.size}")
+  if not proposal.is_best {
+    lines.push("# The search was cut short, so a better plan may exist.")
   }
 
-  Plan { trades }
+  lines.join("\n")
 }
