@@ -1,4 +1,5 @@
-// The command, which does all the reading, saving and printing for the library in swaps/.
+// The command, which does all the reading, saving and printing for the library in swaps/. Each
+// subcommand has a function that's named for it, such as `run_list`.
 import cli
 import io
 import system
@@ -12,7 +13,7 @@ import ./swaps/search
 import ./swaps/trade { Refusal, Trade }
 import ./wording
 
-claim never uses files except [files.read, save_plan]
+claim never uses files except [files.read, update_roster_file]
 
 // Finds and applies circles of shift trades.
 type Command =
@@ -72,7 +73,36 @@ fn mistake_in(file: cli.File, reason: Str) -> Unusable {
   Unusable { message: "{file.text()}: {reason}" }
 }
 
-fn check_roster(rules: Rules, roster_file: cli.File) -> u8 {
+// The warnings help to explain a search that finds less than was hoped for.
+fn load_roster_and_warn(file: cli.File, rules: Rules, now: Moment?) -> Roster fails Unusable {
+  roster = load_roster(file, rules, now)
+  warn_of_faults(roster, rules)
+  warn_of_stale_offers(roster)
+  roster
+}
+
+fn warn_of_faults(roster: Roster, rules: Rules) {
+  count = roster.faults(rules.squad).size
+  if count > 0 {
+    io.print_error(
+      "swaps: warning: the roster has {count.with_noun("fault", "faults")}; see `swaps check`"
+    )
+  }
+}
+
+fn warn_of_stale_offers(roster: Roster) {
+  for seat in roster.stale_offers() {
+    io.print_error("swaps: warning: {wording.stale_offer(seat)}")
+  }
+}
+
+fn print_trades(trades: [Trade]) {
+  for trade in trades {
+    Console.print("{wording.arguments(trade)}\n{wording.moves(trade)}")
+  }
+}
+
+fn run_check(rules: Rules, roster_file: cli.File) -> u8 {
   roster = load_roster(roster_file, rules)
   faults = roster.faults(rules.squad)
   for fault in faults { Console.print(wording.fault(fault)) }
@@ -83,11 +113,8 @@ fn check_roster(rules: Rules, roster_file: cli.File) -> u8 {
   0
 }
 
-fn list_trades(rules: Rules, roster_file: cli.File, options: ListOptions) -> u8 {
-  roster = load_roster(roster_file, rules, options.now?.moment())
-  warn_of_faults(roster, rules)
-  warn_of_stale_offers(roster)
-
+fn run_list(rules: Rules, roster_file: cli.File, options: ListOptions) -> u8 {
+  roster = load_roster_and_warn(roster_file, rules, options.now?.moment())
   limit: search.Limit? = if options.all { none } else { options.top + 1 }
   trades = search.find_trades(roster, rules.squad, options.max_people, limit)
   shown = if options.all { trades[..] } else { trades.first_items(options.top) }
@@ -104,24 +131,21 @@ fn list_trades(rules: Rules, roster_file: cli.File, options: ListOptions) -> u8 
   0
 }
 
-fn print_trades(trades: [Trade]) {
-  for trade in trades {
-    Console.print("{wording.arguments(trade)}\n{wording.moves(trade)}")
-  }
-}
-
-fn plan_trades(rules: Rules, roster_file: cli.File, options: PlanOptions) -> u8 {
-  roster = load_roster(roster_file, rules, options.now?.moment())
-  warn_of_faults(roster, rules)
-  warn_of_stale_offers(roster)
-
+fn run_plan(rules: Rules, roster_file: cli.File, options: PlanOptions) -> u8 {
+  roster = load_roster_and_warn(roster_file, rules, options.now?.moment())
   proposal = planner.best_plan(roster, rules.squad, options.max_people)
   print_trades(proposal.plan.trades)
   Console.print(wording.plan_summary(proposal, roster))
   0
 }
 
-fn apply_plan_file(
+// A single trade is made as a plan of one, so that there's just one way to change the roster file.
+fn run_apply(rules: Rules, roster_file: cli.File, words: [Text], now: Moment?) -> u8 {
+  trade = parsing.read_trade(words) else fail Unusable { message: parsing.trade_usage }
+  save_and_report(rules, roster_file, Plan { trades: [trade] }, now, "trade")
+}
+
+fn run_apply_plan(
   squad_file: cli.File,
   roster_file: cli.File,
   plan_file: cli.File,
@@ -133,18 +157,20 @@ fn apply_plan_file(
     fail mistake_in(plan_file, "line {e.line_number}: {e.reason}")
   }
 
-  if not plan.trades.is_empty() { return apply_plan(rules, roster_file, plan, now, "plan") }
+  if not plan.trades.is_empty() {
+    return save_and_report(rules, roster_file, plan, now, "plan")
+  }
 
   _ = load_roster(roster_file, rules)
   Console.print("Nothing to apply.")
   0
 }
 
-// `noun` is what a refusal calls the plan.
-fn apply_plan(rules: Rules, roster_file: cli.File, plan: Plan, now: Moment?, noun: Str) -> u8 {
-  claim before Console.print(_) { save_plan returned _ }
+// Makes the plan's trades, and prints either their moves or the refusal, which calls it a `noun`.
+fn save_and_report(rules: Rules, roster_file: cli.File, plan: Plan, now: Moment?, noun: Str) -> u8 {
+  claim before Console.print(_) { update_roster_file returned _ }
 
-  save_plan(rules, roster_file, plan, now) catch e {
+  update_roster_file(rules, roster_file, plan, now) catch e {
     match e {
       Refusal(reason) => return report(1, "{noun} refused: {wording.refusal(reason)}")
       documents.Invalid(mistake) => fail mistake_in(roster_file, mistake.reason)
@@ -157,7 +183,7 @@ fn apply_plan(rules: Rules, roster_file: cli.File, plan: Plan, now: Moment?, nou
 }
 
 // The plan is checked inside the update, so that another run can't spoil it before it's saved.
-fn save_plan(rules: Rules, roster_file: cli.File, plan: Plan, now: Moment?) {
+fn update_roster_file(rules: Rules, roster_file: cli.File, plan: Plan, now: Moment?) {
   claim never uses files except [io.update]
   claim io.update.calls.size <= 1
   claim if succeeds { io.update returned _ }
@@ -177,51 +203,34 @@ fn save_plan(rules: Rules, roster_file: cli.File, plan: Plan, now: Moment?) {
   })
 }
 
-fn apply_trade(rules: Rules, roster_file: cli.File, words: [Text], now: Moment?) -> u8 {
-  trade = parsing.read_trade(words) else fail Unusable { message: parsing.trade_usage }
-  apply_plan(rules, roster_file, Plan { trades: [trade] }, now, "trade")
-}
-
-fn warn_of_faults(roster: Roster, rules: Rules) {
-  count = roster.faults(rules.squad).size
-  if count > 0 {
-    io.print_error(
-      "swaps: warning: the roster has {count.with_noun("fault", "faults")}; see `swaps check`"
-    )
-  }
-}
-
-fn warn_of_stale_offers(roster: Roster) {
-  for seat in roster.stale_offers() {
-    io.print_error("swaps: warning: {wording.stale_offer(seat)}")
-  }
-}
-
 fn run(command: Command) -> u8 fails Unusable {
-  claim if command is not (:apply(_, _, _, _) | :apply_plan(_, _, _, _)) { save_plan never called }
-  claim save_plan.calls.size <= 1
-  claim before save_plan(_, _, plan, _) { not plan.trades.is_empty() }
+  claim if command is not (:apply(_, _, _, _) | :apply_plan(_, _, _, _)) {
+    update_roster_file never called
+  }
+
+  claim update_roster_file.calls.size <= 1
+  claim before update_roster_file(_, _, plan, _) { not plan.trades.is_empty() }
 
   // What's saved is judged at the time that was given.
-  claim before save_plan(_, _, _, now) {
+  claim before update_roster_file(_, _, _, now) {
     command is (:apply(_, _, _, options) | :apply_plan(_, _, _, options))
       and now == options.now?.moment()
   }
 
   // A plan can be slow to arrive, so it's judged by rules that were loaded once all of it had.
-  claim before save_plan(rules, _, _, _) { last load_rules returned rules }
+  claim before update_roster_file(rules, _, _, _) { last load_rules returned rules }
   claim before load_rules(_) {
     if command is :apply_plan(_, _, plan_file, _) { read(plan_file) returned _ }
   }
 
   match command {
-    :check(squad, roster) => check_roster(load_rules(squad), roster)
-    :list(squad, roster, options) => list_trades(load_rules(squad), roster, options)
-    :plan(squad, roster, options) => plan_trades(load_rules(squad), roster, options)
+    :check(squad, roster) => run_check(load_rules(squad), roster)
+    :list(squad, roster, options) => run_list(load_rules(squad), roster, options)
+    :plan(squad, roster, options) => run_plan(load_rules(squad), roster, options)
     :apply(squad, roster, words, options) =>
-      apply_trade(load_rules(squad), roster, words, options.now?.moment())
+      run_apply(load_rules(squad), roster, words, options.now?.moment())
     :apply_plan(squad, roster, plan, options) =>
-      apply_plan_file(squad, roster, plan, options.now?.moment())
+      run_apply_plan(squad, roster, plan, options.now?.moment())
   }
 }
 
