@@ -93,26 +93,26 @@ test "bad input exits with 2" with scenarios {
 
 test "apply leaves a file that it can't understand as it was" with scenarios {
   with_example(() => {
-    apply = "apply squad roster Dee fri-night Gus wed-day"
     mistaken = example_roster.replace("Eli", "Zed")
     write_file("roster", mistaken)
-    expect run_command(apply) == unusable("roster: shift wed-day: Zed isn't in the squad")
+    expect run_command(apply_swap) == unusable("roster: shift wed-day: Zed isn't in the squad")
     expect read_file("roster") == mistaken
 
     latin1 = example_roster.bytes.replace("Eli", [0xc9, 'l', 'i'])
     write_file("roster", latin1)
-    expect run_command(apply) == unusable("roster: it isn't UTF-8 text")
+    expect run_command(apply_swap) == unusable("roster: it isn't UTF-8 text")
     expect scenarios.read_file_bytes("roster") == latin1
 
     write_file("roster", example_roster)
     write_file("squad", example_squad.replace("11h", "-1h"))
-    expect run_command(apply) == unusable("squad: min_rest can't be negative")
+    expect run_command(apply_swap) == unusable("squad: min_rest can't be negative")
     expect read_file("roster") == example_roster
   })
 }
 
-fn refused(reason: Str) -> CommandResult {
-  CommandResult { exit_code: 1, stderr: "swaps: trade refused: {reason}\n" }
+// `noun` is "trade" or "plan".
+fn refused(noun: Str, reason: Str) -> CommandResult {
+  CommandResult { exit_code: 1, stderr: "swaps: {noun} refused: {reason}\n" }
 }
 
 test "a listed trade is applied, and only once" with scenarios {
@@ -122,7 +122,7 @@ test "a listed trade is applied, and only once" with scenarios {
       == CommandResult { stdout: "Applied:\n{moves}" }
     expect run_command("check squad roster").exit_code == 0
     expect run_command("list squad roster").stdout == drivers_swap
-    expect run_command("apply squad roster {words}") == refused("Ann isn't on mon-day")
+    expect run_command("apply squad roster {words}") == refused("trade", "Ann isn't on mon-day")
   })
 }
 
@@ -136,7 +136,7 @@ test "a trade that's refused or misspelled leaves the file as it was" with scena
       ("Ann mon-day Bob wed-day", "Bob hasn't accepted mon-day for wed-day"),
       ("Ann mon-day Eli wed-day", "Eli hasn't offered wed-day"),
     ] {
-      expect run_command("apply squad roster {words}") == refused(reason)
+      expect run_command("apply squad roster {words}") == refused("trade", reason)
     }
 
     for words in ["", "Ann mon-day", "Ann mon-day Bob", "Dee mon-day Dee fri-night"] {
@@ -157,43 +157,50 @@ test "a refusal names the shift that someone is already on, or that would lack i
       example_roster.replace(`"accepts": ["fri-day"]`, `"accepts": ["fri-night"]`),
     )
     expect run_command("apply squad roster Fay mon-day Dee fri-night")
-      == refused("Fay is already on fri-night")
+      == refused("trade", "Fay is already on fri-night")
 
     write_file("roster", example_roster)
     write_file("squad", example_squad.replace(`"Gus": ["driver"]`, `"Gus": ["medic"]`))
     expect run_command("apply squad roster Gus wed-day Dee fri-night")
-      == refused("in the roster it would leave, fri-night lacks its required mix")
+      == refused("trade", "in the roster it would leave, fri-night lacks its required mix")
   })
 }
 
 test "a fault elsewhere doesn't stop a trade" with scenarios {
   with_example(() => {
     write_file("squad", example_squad.replace(`"Cy": ["medic"]`, `"Cy": []`))
-    expect run_command("apply squad roster Dee fri-night Gus wed-day").exit_code == 0
+    expect run_command(apply_swap).exit_code == 0
   })
 }
 
-// The example, with these entries at the ends of its lists.
+// The example, with these shifts and offers at the ends of its lists.
 fn example_with(shifts: [Text] = [], offers: [Str] = []) -> Text {
   example_roster
     .replace("\n  ],", shifts.map(entry => ",{entry}").join("") + "],")
-    .replace("\n  ]\n", offers.map(entry => ",{entry}").join("") + "]")
+    .replace("\n  ]\n", offers.map(offer => ",{offer_json(offer)}").join("") + "]")
 }
 
 // Of these, only Dee is on the shift that's offered.
 const extra_offers = [
-  `{"volunteer": "Gus", "shift": "fri-night", "accepts": ["mon-day"]}`,
-  `{"volunteer": "Dee", "shift": "mon-day", "accepts": ["fri-night"]}`,
-  `{"volunteer": "Gus", "shift": "fri-day", "accepts": ["mon-day"]}`,
-  `{"volunteer": "Ann", "shift": "fri-night", "accepts": ["wed-day"]}`,
+  "Gus fri-night for mon-day",
+  "Dee mon-day for fri-night",
+  "Gus fri-day for mon-day",
+  "Ann fri-night for wed-day",
 ]
 
 const apply_swap = "apply squad roster Dee fri-night Gus wed-day"
 
-fn saved_offers() -> List<Text> {
+fn saved_roster() -> Roster {
   source = read_file("roster") else panic("there's a roster file")
-  roster = documents.read_roster(source, documents.read_rules(example_squad))
-  roster.offers.map((seat, _) => "{seat.volunteer} {seat.shift}")
+  documents.read_roster(source, documents.read_rules(example_squad))
+}
+
+fn saved_offers() -> List<Text> {
+  saved_roster().offers.map((seat, _) => "{seat.volunteer} {seat.shift}")
+}
+
+fn saved_crews() -> List<Text> {
+  saved_roster().shifts.map((id, shift) => "{id} {shift.crew.join(" ")}")
 }
 
 test "a forgotten offer doesn't trade away a shift that was just taken" with scenarios {
@@ -202,7 +209,7 @@ test "a forgotten offer doesn't trade away a shift that was just taken" with sce
     expect run_command(apply_swap).exit_code == 0
     expect run_command("list squad roster").stdout == circle
     expect run_command("apply squad roster Gus fri-night Dee mon-day")
-      == refused("Gus hasn't offered fri-night")
+      == refused("trade", "Gus hasn't offered fri-night")
     expect saved_offers() == [
       "Ann mon-day", "Bob wed-day", "Cy fri-day", "Fay mon-day", "Dee mon-day", "Gus fri-day",
       "Ann fri-night",
@@ -225,8 +232,8 @@ test "check and list warn of each stale offer, and apply doesn't" with scenarios
     expect run_command("list squad roster")
       == CommandResult { stdout: "{drivers_swap}{circle}", stderr: all_three }
 
-    applied = run_command(apply_swap)
-    expect applied.exit_code == 0 and applied.stderr == ""
+    ran = run_command(apply_swap)
+    expect ran.exit_code == 0 and ran.stderr == ""
 
     last_two = stale_warnings[1..].join("")
     expect run_command("check squad roster")
@@ -247,22 +254,32 @@ test "an offer counts again if its volunteer is put back on the shift by hand" w
   })
 }
 
-// The times are in 2027, as in "01-04T07:00".
-fn dee_and_fay(id: Str, start: Str, end: Str) -> Text {
-  hours = "\"start\": \"2027-{start}:00-05:00\", \"end\": \"2027-{end}:00-05:00\""
-  "\{\"id\": \"{id}\", {hours}, " + `"mix": "car", "crew": ["Dee", "Fay"]}`
+fn shift_json(id: Str, start: Str, end: Str, crew: [Text]) -> Text {
+  hours = "\"start\": \"{start}\", \"end\": \"{end}\""
+  "\{\"id\": \"{id}\", {hours}, \"mix\": \"car\", \"crew\": {json.encode(copy crew)}}"
 }
 
-const jan_day = dee_and_fay("jan-day", "01-04T07:00", "01-04T19:00")
-const jan_night = dee_and_fay("jan-night", "01-04T19:00", "01-05T07:00")
-const tue_late = dee_and_fay("tue-late", "02-02T12:00", "02-02T20:01")
-const sat_day = dee_and_fay("sat-day", "02-06T07:00", "02-06T19:00")
+const dee_and_fay: List<Text> = ["Dee", "Fay"]
+
+const jan_day =
+  shift_json("jan-day", "2027-01-04T07:00:00-05:00", "2027-01-04T19:00:00-05:00", dee_and_fay)
+
+const jan_night =
+  shift_json("jan-night", "2027-01-04T19:00:00-05:00", "2027-01-05T07:00:00-05:00", dee_and_fay)
+
+const tue_late =
+  shift_json("tue-late", "2027-02-02T12:00:00-05:00", "2027-02-02T20:01:00-05:00", dee_and_fay)
+
+const sat_day =
+  shift_json("sat-day", "2027-02-06T07:00:00-05:00", "2027-02-06T19:00:00-05:00", dee_and_fay)
 
 fn expect_tue_late_stops_the_swap() {
   saved = read_file("roster")
   expect run_command("list squad roster").stdout == circle
-  expect run_command(apply_swap)
-    == refused("in the roster it would leave, Dee has too little rest between tue-late and wed-day")
+  expect run_command(apply_swap) == refused(
+    "trade",
+    "in the roster it would leave, Dee has too little rest between tue-late and wed-day",
+  )
   expect read_file("roster") == saved
 }
 
@@ -322,40 +339,33 @@ fn march_shift(text: Str) -> Text {
   start = (time.parse("2027-02-28T07:00:00Z") else panic("it's a time"))
     + 24h * day
     + if words[0].starts_with("n") { 12h } else { 0h }
-  hours = "\"start\": \"{time.format(start)}\", \"end\": \"{time.format(start + 12h)}\""
-  "\{\"id\": \"{words[0]}\", {hours}, \"mix\": \"car\", \"crew\": {json.encode(words[1..])}}"
+  shift_json(words[0], time.format(start), time.format(start + 12h), words[1..])
 }
 
-fn march_offer(text: Str) -> Text {
+// An offer is written as in "Ann d1 for n1".
+fn offer_json(text: Str) -> Text {
   [name, given, "for", wanted] = text.words().list() else panic("it's an offer")
   "\{\"volunteer\": \"{name}\", \"shift\": \"{given}\", \"accepts\": [\"{wanted}\"]}"
 }
 
-// The shifts are written as in "d1 Dee Ann, n1 Gus Bob", and the offers as in "Ann d1 for n1".
+// The shifts are written as in "d1 Dee Ann, n1 Gus Bob", and the offers likewise.
 fn march(shifts: Str, offers: Str) -> Text {
   shift_list = shifts.split(',').map(march_shift).join(",")
-  "\{\"shifts\": [{shift_list}], \"offers\": [{offers.split(',').map(march_offer).join(",")}]}"
-}
-
-fn saved_crews() -> List<Text> {
-  source = read_file("roster") else panic("there's a roster file")
-  roster = documents.read_roster(source, documents.read_rules(example_squad))
-  roster.shifts.map((id, shift) => "{id} {shift.crew.join(" ")}")
+  "\{\"shifts\": [{shift_list}], \"offers\": [{offers.split(',').map(offer_json).join(",")}]}"
 }
 
 // Unless the plan is applied, this also checks that the roster is as it was.
 fn apply_lines(plan: Str, options: Str = "") -> CommandResult {
   before = read_file("roster")
   write_file("plan", plan)
-  applied = run_command("apply-plan squad roster plan {options}")
-  if not applied.stdout.starts_with("Applied:") { expect read_file("roster") == before }
-  applied
+  ran = run_command("apply-plan squad roster plan {options}")
+  if not ran.stdout.starts_with("Applied:") { expect read_file("roster") == before }
+  ran
 }
 
-fn plan_refused(reason: Str) -> CommandResult {
-  CommandResult { exit_code: 1, stderr: "swaps: plan refused: {reason}\n" }
-}
+fn nothing_to_apply() -> CommandResult { CommandResult { stdout: "Nothing to apply.\n" } }
 
+// What's printed when the trades of this listing are applied.
 fn applied(listing: Str) -> CommandResult {
   moves = listing.lines().filter(line => line.starts_with(" "))
   CommandResult { stdout: "Applied:\n{moves.join("\n")}\n" }
@@ -370,7 +380,7 @@ test "a plan's trades are all applied, and only once" with scenarios {
     expect saved_crews()
       == ["mon-day Dee Cy Fay", "wed-day Dee Ann Eli", "fri-day Eli Bob", "fri-night Gus Fay"]
     expect saved_offers() == ["Fay mon-day"]
-    expect apply_lines(example_plan) == plan_refused("Dee isn't on fri-night")
+    expect apply_lines(example_plan) == refused("plan", "Dee isn't on fri-night")
   })
 }
 
@@ -383,7 +393,7 @@ test "a plan can be saved with a byte-order mark and CR LF" with scenarios {
 test "a plan without trades writes nothing, but needs a roster" with scenarios {
   with_example(() => {
     expect apply_lines(each("", "\n  # Ann mon-day Bob wed-day\n# Offers served: 0 of 1\n"))
-      == CommandResult { stdout: "Nothing to apply.\n" }
+      == nothing_to_apply()
     expect run_command("apply-plan squad x plan") == unusable("x: no such file or folder")
   })
 }
@@ -438,7 +448,7 @@ test "nobody gives up a shift twice" with scenarios {
   with_example(() => {
     write_file("roster", bob_accepts_monday)
     expect apply_lines("Ann mon-day Bob wed-day\n{circle}")
-      == plan_refused("Ann would give up mon-day twice")
+      == refused("plan", "Ann would give up mon-day twice")
   })
 }
 
@@ -452,7 +462,7 @@ fn one_shift_twice() -> Text {
 test "nobody takes a shift twice" with scenarios {
   with_example(() => {
     write_file("roster", one_shift_twice())
-    expect apply_lines("Bob d5 Ann d3\nAnn d1 Cy d5") == plan_refused("Ann would take d5 twice")
+    expect apply_lines("Bob d5 Ann d3\nAnn d1 Cy d5") == refused("plan", "Ann would take d5 twice")
   })
 }
 
@@ -467,7 +477,7 @@ test "two trades that are fine alone are refused if together they cost a rest" w
   with_example(() => {
     write_file("roster", day_and_night())
     expect apply_lines("Ann d3 Cy n5\nAnn d1 Bob d5")
-      == plan_refused("in the roster it would leave, Ann has too little rest between d5 and n5")
+      == refused("plan", "in the roster it would leave, Ann has too little rest between d5 and n5")
   })
 }
 
@@ -482,7 +492,7 @@ test "a third trade can restore the mix that two others take away" with scenario
   with_example(() => {
     write_file("roster", whole_new_crew())
     expect apply_lines("Dee d1 Bob d3\nGus d1 Cy d5")
-      == plan_refused("in the roster it would leave, d1 lacks its required mix")
+      == refused("plan", "in the roster it would leave, d1 lacks its required mix")
     expect apply_lines("Dee d1 Bob d3\nGus d1 Cy d5\nAnn d1 Eli d7").exit_code == 0
     expect saved_crews()[0] == "d1 Bob Cy Eli"
   })
@@ -499,7 +509,7 @@ test "trades that only work together are accepted, in either order" with scenari
   with_example(() => {
     write_file("roster", night_after_a_day_given_up())
     expect apply_lines("Ann d1 Bob n3")
-      == plan_refused("in the roster it would leave, Ann has too little rest between d3 and n3")
+      == refused("plan", "in the roster it would leave, Ann has too little rest between d3 and n3")
     expect apply_lines(each("Ann d1 Bob n3\nAnn d3 Cy d7", "Ann d3 Cy d7\nAnn d1 Bob n3")).exit_code
       == 0
     expect saved_crews() == ["d1 Dee Bob", "d3 Dee Cy", "n3 Gus Ann", "d7 Gus Ann"]
@@ -510,7 +520,7 @@ test "a plan can't pass a shift on, and removes the forgotten offer of it" with 
   with_example(() => {
     write_file("roster", example_with(offers: extra_offers[..2]))
     expect apply_lines("{drivers_swap}Gus fri-night Dee mon-day")
-      == plan_refused("Gus isn't on fri-night")
+      == refused("plan", "Gus isn't on fri-night")
     expect apply_lines(example_plan) == applied(example_plan)
     expect saved_offers() == ["Fay mon-day", "Dee mon-day"]
   })
@@ -542,7 +552,7 @@ test "plan prints the best plan, changes nothing, and may have no trades" with s
     expect apply_lines(example_plan).exit_code == 0
     nothing = "# Fay keeps mon-day\n# Offers served: 0 of 1\n"
     expect run_command("plan squad roster") == CommandResult { stdout: nothing }
-    expect apply_lines(nothing) == CommandResult { stdout: "Nothing to apply.\n" }
+    expect apply_lines(nothing) == nothing_to_apply()
   })
 }
 
@@ -642,7 +652,7 @@ test "however a plan is edited, all its trades that aren't commented out are mad
 
     expect apply_lines(edited) == match first_indented {
       some(line_number) => indented(line_number)
-      none if wanted.is_empty() => CommandResult { stdout: "Nothing to apply.\n" }
+      none if wanted.is_empty() => nothing_to_apply()
       none => applied(wanted.join(""))
     }
   })
@@ -696,8 +706,9 @@ test "apply refuses a trade that has a started shift, wherever it is in the circ
   with_example(() => {
     words = each("Ann mon-day Bob wed-day Cy fri-day", "Bob wed-day Cy fri-day Ann mon-day")
     expect run_command("apply squad roster {words} {tuesday}")
-      == refused("mon-day has already started")
-    expect run_command("{apply_swap} {wednesday}") == refused("wed-day has already started")
+      == refused("trade", "mon-day has already started")
+    expect run_command("{apply_swap} {wednesday}")
+      == refused("trade", "wed-day has already started")
     expect read_file("roster") == example_roster
     expect run_command("apply squad roster {words}").exit_code == 0
   })
@@ -705,9 +716,8 @@ test "apply refuses a trade that has a started shift, wherever it is in the circ
 
 test "apply-plan refuses the whole of a plan that has a started shift" with scenarios {
   with_example(() => {
-    expect apply_lines(example_plan, tuesday) == plan_refused("mon-day has already started")
-    expect apply_lines("# Offers served: 0 of 0\n", next_month)
-      == CommandResult { stdout: "Nothing to apply.\n" }
+    expect apply_lines(example_plan, tuesday) == refused("plan", "mon-day has already started")
+    expect apply_lines("# Offers served: 0 of 0\n", next_month) == nothing_to_apply()
     expect apply_lines(example_plan, "--now 2027-01-31T09:00:00-05:00") == applied(example_plan)
     expect saved_crews()
       == ["mon-day Dee Cy Fay", "wed-day Dee Ann Eli", "fri-day Eli Bob", "fri-night Gus Fay"]
@@ -782,7 +792,7 @@ test "a name that the files don't have is a reason to refuse the trade" with sce
       ("Ann sun Bob wed-day", "Ann isn't on sun"),
       ("dee fri-night Gus wed-day", "dee isn't on fri-night"),
     ] {
-      expect run_command("apply squad roster {words}") == refused(reason)
+      expect run_command("apply squad roster {words}") == refused("trade", reason)
       expect read_file("roster") == example_roster
     }
   })
@@ -829,6 +839,11 @@ test "digits finer than a microsecond are dropped, in --now and in the roster" w
   })
 }
 
+fn write_files_of(world: World) {
+  write_file("squad", world.squad_json())
+  write_file("roster", world.roster_json())
+}
+
 fn words_for(offers: [Offer]) -> Text {
   offers.map(offer => "{offer.person} {offer.gives}").join(" ")
 }
@@ -841,6 +856,10 @@ fn moves_for(offers: [Offer]) -> Text {
   }
 
   lines
+}
+
+fn listing_for(circles: [List<Offer>]) -> Text {
+  circles.map(offers => "{words_for(offers)}\n{moves_for(offers)}").join("")
 }
 
 fn stale_warnings_for(world: World) -> Text {
@@ -869,7 +888,7 @@ fn expect_faults_of(world: World) {
 fn expect_listing_of(world: World) -> List<List<Offer>> {
   ranked = world.circles(4)
   best = copy ranked.first_items(20)
-  var expected = best.map(offers => "{words_for(offers)}\n{moves_for(offers)}").join("")
+  var expected = listing_for(best)
   if ranked.is_empty() { expected.add("No trade of up to 4 people is possible.\n") }
   if ranked.size > 20 {
     expected.add("There are more trades. Use --top or --all to see them.\n")
@@ -885,18 +904,17 @@ fn expect_listing_of(world: World) -> List<List<Offer>> {
 fn compare_commands_with_model(drawn: World) {
   var world = copy drawn
   with_example(() => {
-    write_file("squad", world.squad_json())
-    write_file("roster", world.roster_json())
+    write_files_of(world)
     expect_faults_of(world)
     for offers in reverse expect_listing_of(world) {
       saved = read_file("roster")
-      applied = run_command("apply squad roster {words_for(offers)} {world.now_option()}")
+      ran = run_command("apply squad roster {words_for(offers)} {world.now_option()}")
       if world.after(offers) is some(next) {
         world = next
-        expect applied == CommandResult { stdout: "Applied:\n{moves_for(offers)}" }
+        expect ran == CommandResult { stdout: "Applied:\n{moves_for(offers)}" }
         expect read_file("roster") == json.pretty(world.roster_json()) + "\n"
       } else {
-        expect applied.exit_code == 1 and read_file("roster") == saved
+        expect ran.exit_code == 1 and read_file("roster") == saved
       }
     }
 
@@ -914,7 +932,7 @@ test "the plan that's printed, and the file that applying it saves, agree with t
 ) with scenarios {
   world = each(World(seed), World.under_way(seed))
   best = world.best_plan(4)
-  var expected = best.map(offers => "{words_for(offers)}\n{moves_for(offers)}").join("")
+  var expected = listing_for(best)
   for offer in world.live_offers() {
     if not best.any(offers => offers.has(offer)) {
       expected.add("# {offer.person} keeps {offer.gives}\n")
@@ -923,8 +941,7 @@ test "the plan that's printed, and the file that applying it saves, agree with t
 
   expected.add("# Offers served: {best.sum(offers => offers.size)} of {world.live_offers().size}\n")
   with_example(() => {
-    write_file("squad", world.squad_json())
-    write_file("roster", world.roster_json())
+    write_files_of(world)
     expect run_command("plan squad roster {world.now_option()}") == CommandResult {
       stdout: expected,
       stderr: fault_warning_for(world) + stale_warnings_for(world),
