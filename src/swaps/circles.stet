@@ -316,8 +316,8 @@ internal fn Circles.way_back_to(
   size: Int,
   is_open: pure fn(Int, Int) -> Bool,
 ) -> WayBack {
-  spec all_are_open = every from: Int {
-    every to: Int { is_open(from, to) }
+  spec all_are_open = every from in 0..@seats.size {
+    every to in 0..@seats.size { is_open(from, to) }
   }
 
   claim if all_are_open { @are_moves_back(result.moves, first, size) }
@@ -329,6 +329,7 @@ internal fn Circles.way_back_to(
   while queue.pop_front() is some((offer, distance)) and distance + 1 < size {
     invariant moves.size == @seats.size and moves[first] == 0
     invariant is_frontier(queue.items(), moves)
+    invariant every older in 0..first { moves[older] is none }
     invariant every reached, count in moves {
       if all_are_open and count is some(steps) {
         queue.items().has((reached, steps)) or @has_takers_within(moves, reached, steps + 1, first)

@@ -57,6 +57,14 @@ internal fn move_everyone(
   successor: pure fn(Str, Str) -> Text,
   ends_offer: pure fn(Seat) -> Bool,
 ) {
+  claim every id, _ in roster.shifts { (old roster).shifts.has(id) }
+  claim every id, was in (old roster).shifts {
+    roster.shifts.get(id) is some(now)
+      and now.hours == was.hours
+      and now.needs == was.needs
+      and now.crew == was.crew.map(member => successor(member, id))
+  }
+
   for id, edit shift in roster.shifts {
     shift.crew = shift.crew.map(member => successor(member, id))
   }

@@ -290,5 +290,8 @@ pub fn Trade.apply(self, edit roster: Roster, squad: Squad) fails Refusal {
   prove @leads_to(old roster, roster)
   proof judgment_is_of_the_result(self, old roster, roster, squad)
   proof moves_only_the_traders(self, old roster, roster)
-  proof rested_stay_rested(old roster, roster, squad)  // This spares the prover a long search.
+
+  // This spares the prover a long search.
+  proof staffed_stay_staffed(self, old roster, roster, squad)
+  proof rested_stay_rested(old roster, roster, squad)  // So does this.
 }

@@ -61,6 +61,18 @@ proof fn new_short_rests_are_at_destinations(
   }
 }
 
+// A shift is either judged with the trade, or keeps its crew.
+proof fn staffed_stay_staffed(trade: Trade, before: Roster, after: Roster, squad: Squad) {
+  require trade.is_allowed(before, squad), trade.leads_to(before, after)
+  claim every id: Text {
+    if before.is_staffed(squad, id) { after.is_staffed(squad, id) }
+  }
+
+  prove every id, was in before.shifts {
+    if every seat in trade.seats { seat.shift != id } { after.shifts[id].crew == was.crew }
+  }
+}
+
 // The fault that an agreed trade is refused for is one that `check` would find once it was made.
 // If it's a short rest, `check` doesn't find it now.
 pub proof fn predicted_fault_is_real(
