@@ -1,5 +1,5 @@
 #!/usr/bin/env python3
-"""Holds `plan` to test/drawn_years.py's time limit on more rosters. It takes about five minutes.
+"""Does as test/time_plan_drawn.py, on more years. It takes about five minutes.
 
 Run it in an empty folder, with the built program's path in PROGRAM.
 """
@@ -8,7 +8,9 @@ import sys
 
 sys.dont_write_bytecode = True
 sys.path.insert(0, str(pathlib.Path(__file__).resolve().parent.parent / "test"))
-import years
+from helpers.command import run_in_time
+from helpers.rosters import draw_year
 
 for seed in range(16, 100):
-    years.plan_drawn_year(seed)
+    print("year", seed, flush=True)
+    run_in_time("plan", *draw_year(seed))
