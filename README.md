@@ -1,40 +1,25 @@
 # Shift swap cycle finder
 
-A library and a small command that find circles of shift trades, where one volunteer takes a second's shift, the second takes a third's, and the last takes the first's. Each person in a circle gives up exactly one shift. A trade is applied whole or not at all, never gives anyone a short rest that they didn't already have, and leaves every shift that it touches with its required mix. Several trades can be chosen together and applied as one plan, with the same guarantees.
+Volunteers at an ambulance squad often can't swap shifts directly, though a circle would work: Ann takes Bob's shift, Bob takes Cy's, and Cy takes Ann's. This library and its command, `swaps`, find such trades for the squad's coordinator, and make them.
 
-## The command
+A trade never gives anyone a short rest that they didn't already have, and it leaves every shift that it touches with its required mix, such as a driver and two medics. A *plan* is several trades that are made together, with the same guarantees. A trade or a plan happens completely or not at all.
 
-Build it with `stet build -o tmp/swaps`, and try it on a copy of the example:
+## From two files to an applied plan
+
+You write two JSON files. The folder example/ has one of each.
+
+[squad.json](example/squad.json) holds the rules, and is only ever read. It lists the `volunteers` with their qualifications, and named `mixes`, which give a qualification for each position on a shift. Its `min_rest` is a time such as `"11h"` or `"10h30m"`. Two of one person's shifts make a *short rest* if they overlap or are less than that far apart.
+
+[roster.json](example/roster.json) holds the `shifts`. Each has an `id`, a `mix`, a `crew`, and a `start` and an `end` in RFC 3339 form, with an offset. The file also holds the `offers`, oldest first. Each names a `volunteer` and the `shift` that they'd give up, and lists in `accepts` the shifts that they'd take for it.
+
+Build the command with `stet build -o tmp/swaps`. Then copy the example roster, since applying a plan rewrites it, and check the copy for short rests and missing mixes:
 
     $ cp example/roster.json tmp/
-    $ tmp/swaps list example/squad.json tmp/roster.json
-    Dee fri-night Gus wed-day
-      Dee gives up fri-night and takes wed-day
-      Gus gives up wed-day and takes fri-night
-    Ann mon-day Bob wed-day Cy fri-day
-      Ann gives up mon-day and takes wed-day
-      Bob gives up wed-day and takes fri-day
-      Cy gives up fri-day and takes mon-day
-    $ tmp/swaps apply example/squad.json tmp/roster.json Dee fri-night Gus wed-day
-    Applied:
-      Dee gives up fri-night and takes wed-day
-      Gus gives up wed-day and takes fri-night
     $ tmp/swaps check example/squad.json tmp/roster.json
     Everyone gets their rest, and every shift has its mix.
 
-- `list` shows the best 20 trades of up to 4 people. Trades with fewer people come first, and then those with the oldest offer. `--top N`, `--all` and `--max-people N` change the numbers. Each person beyond four can multiply the search time, to minutes or more if the offers accept many shifts. Listed trades may compete with each other.
-- `apply` takes a trade's first line from `list`. It checks the trade again, moves everyone, and removes the offers that were used. It also removes any offer that one of them had of the shift that they take.
-- `check` reports every short rest and missing mix.
-- `plan` chooses listed trades that can all be made together, and `apply-plan` makes them. See [Plans](#plans).
-- `--now TIME` keeps all of those but `check` away from [shifts that have started](#shifts-that-have-started).
+Ask for a plan, and keep it in a file. This doesn't change the roster.
 
-An offer is stale if its volunteer isn't on its shift, and no trade uses it. `check`, `list` and `plan` warn of each on standard error, as in `swaps: warning: Gus offers fri-night but isn't on it`. It isn't a fault, and doesn't change the exit code. If the coordinator puts that volunteer back on the shift by hand, their offer counts again.
-
-The exit code is 1 for a refused trade or plan, or a failed check, and 2 for a bad command line or a file that can't be read, understood or saved. It's 101 if the output can't be written, though `apply` or `apply-plan` has made its trades by then.
-
-## Plans
-
-    $ cp example/roster.json tmp/
     $ tmp/swaps plan example/squad.json tmp/roster.json | tee tmp/plan.txt
     Dee fri-night Gus wed-day
       Dee gives up fri-night and takes wed-day
@@ -45,6 +30,11 @@ The exit code is 1 for a refused trade or plan, or a failed check, and 2 for a b
       Cy gives up fri-day and takes mon-day
     # Fay keeps mon-day
     # Offers served: 5 of 6
+
+This is the plan that serves the most offers. Where plans tie, the better one serves the oldest offer that only one of them serves, or else has the first-listed trade that only one of them has.
+
+Once everyone has agreed, apply it:
+
     $ tmp/swaps apply-plan example/squad.json tmp/roster.json tmp/plan.txt
     Applied:
       Dee gives up fri-night and takes wed-day
@@ -53,61 +43,50 @@ The exit code is 1 for a refused trade or plan, or a failed check, and 2 for a b
       Bob gives up wed-day and takes fri-day
       Cy gives up fri-day and takes mon-day
 
-`plan` changes nothing. It chooses from the trades that `list --all` shows for the same `--max-people` and `--now`. Of two plans, the better serves more offers, or else the oldest offer that only one of them serves, or else has the first-listed trade that only one of them has. Stale offers aren't named or counted.
+The command checks the plan again, against the files as they are once the whole plan has arrived. Then it saves the new crews, and removes the offers that were used and any offer that someone had of the shift they take.
 
-`apply-plan` makes all of a file's trades, or none. You can delete or add trades first. It reads the squad and the roster once the whole plan has arrived. Every move has to be agreed on that roster, and nobody can give up or take the same shift twice. Rest and mix are judged on the roster that the whole plan leaves, so deleting one trade can spoil the rest.
+### Editing a plan
 
-Each trade has a line of its own, as `list` prints it, with no indent. Blank lines, those with `#` first after any indent, and indented moves (`… gives up … and takes …`) are ignored. Any other line exits with 2, and nothing is applied. A line ends with LF, CR LF or CR alone. A file that was cut off between two trades can't be told from one whose last trades were deleted, so it's applied as it stands.
+You can add or delete trades before you apply a plan. Rest and mix are judged on the roster that the whole plan leaves, so deleting one trade can spoil the others.
 
-The search stops after a fixed amount of work, and then ends with `# The search was cut short, so a better plan may exist.` Such a plan never serves fewer offers than going down the list and keeping each trade that still fits, and usually far more, but it may pass over older offers. Without that line, the plan is the best.
+Each trade has a line of its own, with no indent. The command ignores blank lines, lines that have `#` first after any indent, and indented moves (`… gives up … and takes …`). Any other line is a mistake, and then nothing is applied. Lines may end with LF, CR LF or CR alone.
 
-| The roster, with circles of up to four | The search | Time |
-|-|-|-|
-| A month of 16 offers that accept 25 shifts each, or 40 that accept 12 | finishes, unless the offers crowd onto a few shifts that they all accept | usually under a second |
-| A month of 60 offers that accept every shift | is usually cut short | up to 5 s |
-| A year of 2,190 offers that accept ten shifts each | is usually cut short | up to 5 s |
-| Five such years | is cut short | about 10 s |
-| A year of 2,190 offers that accept hundreds of shifts each | is usually cut short | usually about 5 s, and up to 15 s |
-| An event of a few days with crews of 40, where everyone accepts every day | may be cut short | up to 10 s, or 20 s for crews of 100 |
+## One trade at a time
 
-Beyond that there's no limit on the time, since going down the list once is never cut short. For `plan` as for `list`, it usually grows with the square or the cube of the number of offers, so twice as many take four to about ten times as long. Two kinds of roster can take a minute or more, even with circles of up to four:
-- Several years whose offers accept hundreds of shifts. Two years took from 10 s to a minute.
-- One with millions of circles that would work, except that each needs the same volunteer twice. There the time can grow with the fourth power. A year in which every circle led through two nights of one person, who worked them all, took a minute.
-
-Each person beyond four in `--max-people` can multiply it, as for `list`: the year whose offers accept ten shifts still takes seconds with 12, and minutes or more with 60. The search holds a few hundred thousand trades, so on a roster with more it's always cut short.
-
-## Shifts that have started
-
-The command never reads the clock, so an old offer stays in play unless you give it the time. From a shell:
-
-    $ tmp/swaps list example/squad.json tmp/roster.json --now "$(date -u +%Y-%m-%dT%H:%M:%SZ)"
-
-TIME is written as in the roster, with an offset. A shift has started if its start is at or before that instant, and then nobody gives it up or takes it:
+`list` shows the trades that are possible, which may compete with each other. `apply` makes one, given its first line.
 
     $ cp example/roster.json tmp/
-    $ tmp/swaps plan example/squad.json tmp/roster.json --now 2027-02-02T09:00:00-05:00
+    $ tmp/swaps list example/squad.json tmp/roster.json --top 1
     Dee fri-night Gus wed-day
       Dee gives up fri-night and takes wed-day
       Gus gives up wed-day and takes fri-night
-    # Bob keeps wed-day
-    # Cy keeps fri-day
-    # Offers served: 2 of 4
+    There are more trades. Use --top or --all to see them.
+    $ tmp/swaps apply example/squad.json tmp/roster.json Dee fri-night Gus wed-day
+    Applied:
+      Dee gives up fri-night and takes wed-day
+      Gus gives up wed-day and takes fri-night
+
+Trades with fewer people come first, and then those with the oldest offer. `list` shows the best 20, unless you give it `--top N` or `--all`. Both `list` and `plan` look for circles of up to four people, unless you give them `--max-people N`.
+
+## Shifts that have started
+
+The command never reads the clock, and offers don't expire, so even a shift that's over can be traded unless you give the time. Every command but `check` takes `--now TIME`, written as in the roster. In a shell, that can be `--now "$(date -u +%Y-%m-%dT%H:%M:%SZ)"`. Nobody then gives up or takes a shift that starts at or before that instant:
+
+    $ cp example/roster.json tmp/
     $ tmp/swaps apply example/squad.json tmp/roster.json --now 2027-02-02T09:00:00-05:00 Ann mon-day Bob wed-day Cy fri-day
     swaps: trade refused: mon-day has already started
 
-- `list` and `plan` find their trades among the shifts still to come, and `--top` counts only those. `plan` doesn't name or count an offer of a started shift.
-- `apply` and `apply-plan` refuse a trade or a plan that has a started shift. A printed plan doesn't hold the time, so give them `--now` too. If a trade's line begins with `--`, put the option before it.
-- The time isn't saved, and removes nothing from the roster. A started shift still counts for rest, and the warnings still cover it.
+`list` and `plan` leave out the offers of such a shift, and don't count them. The shift still counts for rest, and the warnings still cover it. A printed plan doesn't hold the time, so give `--now` to `apply-plan` too. If a trade's line begins with `--`, put the option before it.
 
-## The files
+## Warnings and exit codes
 
-[squad.json](example/squad.json) is only read. It has `min_rest`, such as `"11h"` or `"10h30m"`, the `volunteers` with their qualifications, and named `mixes`, which list a qualification for each position.
+An offer is *stale* if its volunteer isn't on its shift. It isn't a fault, but `check`, `list` and `plan` warn of it on standard error, and no trade or plan uses or counts it. It stays in the file, and counts again if you put the volunteer back on the shift by hand.
 
-[roster.json](example/roster.json) has the `shifts`, each with an `id`, a `start` and `end` (RFC 3339, with an offset), a `mix` and a `crew`. It also has the `offers`, oldest first, each with a `volunteer`, the `shift` they'd give up, and in `accepts`, those they'd take for it.
+The exit code is 1 if a trade or a plan is refused, or if `check` finds a fault. It's 2 for a bad command line, or for a file that can't be read, understood or saved. It's 101 if the output can't be written, though any trades have been made by then.
 
 ## The library
 
-It's in src/swaps/, and uses no files and no clock. From a module in src/:
+The library is in src/swaps/, and uses no files and no clock. A module in src/ can call it like this:
 
 ```stet
 import ./swaps/documents
@@ -125,58 +104,59 @@ pub fn after_best_trade(squad_json: Str, roster_json: Str) -> Roster {
 }
 ```
 
-You can also build a `Squad`, a `Roster` and a `Trade` directly. `trade.refusal(roster, squad)` says why a trade can't be made, `roster.faults(squad)` gives the faults that `check` reports, and `roster.stale_offers()` the offers that it warns of.
+You can also build a `Squad`, a `Roster` and a `Trade` directly. `trade.refusal(roster, squad)` says why a trade can't be made, `roster.faults(squad)` gives the faults that `check` reports, and `roster.stale_offers()` gives the offers that it warns of.
 
-For plans, `planner.best_plan(roster, squad)` gives a `plan`, and says in `is_best` whether the search finished. Its `effort` sets the amount of work. A `Plan` is a list of `trades`, with `refusal` and `apply` as for a trade, and `served_count()` and `unserved_offers(roster)`. `documents.apply_plan` applies one to a roster's text.
+`planner.best_plan(roster, squad)` gives a `plan`, and says in `is_best` whether the search finished. Its `effort` sets the amount of work. A `Plan` is a list of `trades`. It has `refusal` and `apply` as a trade does, along with `served_count()` and `unserved_offers(roster)`. `documents.apply_trade` and `documents.apply_plan` apply a trade or a plan to a roster's text.
 
-To leave out the shifts that have started, set the roster's `now` to a `Moment`, or pass one as `now:` to `documents.read_roster`, `apply_trade` or `apply_plan`. Every search and verdict on that roster then goes by it, and a trade that's too late is refused with `:already_started(shift)`.
+To leave out the shifts that have started, set the roster's `now` to a `Moment`, or pass one as `now:` to `documents.read_roster`, `apply_trade` or `apply_plan`. A trade that's too late is then refused with `:already_started(shift)`.
 
-## What's proved, and what's tested
+## Limits
 
-The proofs cover every call that returns. A short rest is two of one person's shifts that overlap or are less than `min_rest` apart. No shift counts as started unless you give the time, by `--now` or the roster's `now`.
+- Each person in a circle gives up exactly one shift.
+- Trades that only work together aren't listed or planned, though `apply-plan` accepts them.
+- A plan's file that was cut off between two trades can't be told from one whose last trades were deleted, so it's applied as it stands.
+- A trade that's joined onto the end of a move's line is read as part of that move, and ignored.
+- The search for a plan stops after a fixed amount of work, and holds only a few hundred thousand trades. If it meets either limit, the plan ends with `# The search was cut short, so a better plan may exist.` Such a plan may pass over older offers. It never serves fewer than going down the list and keeping each trade that still fits, and usually serves far more.
 
-Proved of a trade:
-- A crew passes for a mix exactly if each position can have a qualified person of its own.
-- Nobody has a short rest afterward that they didn't have before, between the same two shifts, and every shift that had its mix keeps it.
-- A trade is accepted exactly if everyone in it gives up a shift that they work and offered, for a new one that they accept, none of those shifts has started, and the roster it leaves has no new short rest and has the mix of each of those shifts. So an old short rest never stops a trade.
-- An accepted trade moves all of its people and nobody else, and removes just the offers it used and those that its people had of the shifts they take. So nobody is left offering a shift that they've just taken. A refused trade leaves the roster as it was.
-- The reason for a refusal is true, and is about one of that trade's moves or shifts. If it's a short rest, it's one that the trade would add.
+### How long it takes
 
-Proved of a plan:
-- A plan is accepted exactly if each move gives up a shift that its volunteer now works and offers, for a new one that they accept, nobody gives up or takes a shift twice or one that has started, and the roster it leaves has no new short rest and has the mix of every shift that it touches.
-- An accepted plan moves all of its people and nobody else, and removes just the offers that its trades would. Nobody is left offering a shift that they've just taken. A refused plan leaves the roster as it was, and the reason is true.
-- The order of its trades changes neither whether it's accepted nor the crews and offers that it leaves, though it may change the reason for a refusal. A plan of one trade is accepted exactly if that trade is, and has the same effect.
-- The offers that it's said to leave unserved are exactly those that it doesn't use, that aren't stale and whose shift hasn't started.
+These times are for circles of up to four. A year here has 730 shifts and 2,190 offers. `list` takes under a second for a year whose offers accept ten shifts each, and a few seconds if they accept hundreds. `plan` takes longer:
 
-Proved of a roster that has a time:
-- No trade or plan changes the crew of a shift whose start is at or before that time, either in the roster or in the text that's saved.
-- `apply` and `apply-plan` judge what they save by the `--now` that was parsed from their command line.
+| The roster | The search | Time |
+|-|-|-|
+| A month of 16 offers that accept 25 shifts each, or 40 that accept 12 | finishes, unless the offers crowd onto a few shifts that they all accept | usually under a second |
+| A month of 60 offers that accept every shift | is usually cut short | up to 5 s |
+| A year whose offers accept ten shifts each | is usually cut short | up to 5 s |
+| Five such years | is cut short | about 10 s |
+| A year whose offers accept hundreds of shifts each | is usually cut short | usually about 5 s, and up to 15 s |
+| An event of a few days with crews of 40, where everyone accepts every day | may be cut short | up to 10 s, or 20 s for crews of 100 |
 
-Proved of the search and the check:
-- Every trade that's found would be accepted, has no more people than were asked for, and is listed once.
-- No trade of up to that many people is missed, if it would be accepted by itself. Trades that only work together aren't searched for. With a limit such as `--top`, a trade is only left out when the list is full of trades that rank at least as high.
-- Trades with fewer people come first, and then those with the oldest offer.
-- Every short rest and missing mix is among the faults found, and every fault found is real. There are none exactly if everyone is rested and every shift has its mix.
-- The stale offers that are found are exactly those whose volunteer isn't on the shift.
+Neither command has a limit on its time, since even `plan` always goes down the whole list once. Twice as many offers usually take four to ten times as long. Two kinds of roster can take a minute or more:
+- One has several years whose offers accept hundreds of shifts. Two years took from 10 s to a minute.
+- The other has millions of circles that would work, except that each needs the same volunteer twice. There the time can grow with the fourth power of the number of offers, and one such year took a minute.
 
-Proved of the files:
-- A squad or a roster that's accepted is read as it was written. A roster that's JSON with the right fields and valid names is accepted exactly if its times are valid, each shift ends after it starts, everything it names exists, and no shift, offer or member of a crew is repeated.
-- Given such a roster, `documents.apply_trade` and `apply_plan` accept every allowed trade or plan, and no other. The text they return reads back as the traded roster. The other offers, the order of every list and the way the times were written stay as they were.
-- `apply-plan` judges what it saves by a squad that it loaded after it had read the whole of the plan's file.
-- Only `apply` and `apply-plan` write, and never for a plan without trades. A run saves at most once. It saves what `documents.apply_plan` makes of the roster file as it is then, and prints "Applied" only after the save has succeeded.
+Each person beyond four in `--max-people` can multiply the time, to minutes or more if the offers accept many shifts. The year whose offers accept ten shifts still takes seconds to plan with 12 people, and minutes or more with 60.
 
-Checked on every call of `best_plan`: that the plan it returns would be accepted. If it wouldn't, the command would stop before printing it.
+## What's proved, and what's only tested
 
-Checked on every save: that the new text has no broken Unicode escape (half of a surrogate pair), since it couldn't then be read back. If it had one, the command would stop before saving.
+`stet prove` shows that these hold for every input, whenever the call returns. It takes Stet's own libraries, such as those for JSON and times, as given.
 
-The proofs assume the claims of Stet's own libraries, such as those for JSON and times.
+- **Rest and mix are safe.** No trade or plan gives anyone a new short rest, costs a shift its mix, or changes the crew of a shift that has started. A crew passes for its mix exactly if each position can have a qualified person of its own.
+- **The verdict is right.** A trade or a plan is accepted exactly if three things are true. Everyone in it gives up a shift that they work and offered, for a new one that they accept. Nobody gives up or takes a shift twice, or one that has started. The roster that it leaves has no new short rest, and has the mix of every shift that it touches. The reason given for a refusal is true.
+- **It happens whole.** An accepted plan moves all of its people and nobody else, and removes just the offers that it uses and those that its people had of the shifts they take. A refused one changes nothing. The order of its trades changes neither whether it's accepted nor the roster that it leaves, and a plan of one trade acts as that trade does.
+- **The list is complete.** Every trade that's found would be accepted, is no larger than was asked for, and is found once, with fewer people and then older offers first. None that would be accepted by itself is missed, unless the list is already full of trades that rank as high.
+- **The reports are exact.** The library finds all the faults, the stale offers and the offers that a plan leaves unserved, and none that aren't real.
+- **The files mean what they say.** A squad or a roster is read as it was written. A roster with the right fields and valid names is accepted exactly if its times are valid, each shift ends after it starts, everything that it names exists, and nothing is repeated. The text that's saved reads back as the traded roster, with all else as it was.
+- **Saving is careful.** Only `apply` and `apply-plan` write, at most once, and never for a plan without trades. They judge the roster file as it is then, by the `--now` that they parsed and by a squad that was loaded after any plan's file was read. They print "Applied" only after the save has succeeded.
 
-Only tested:
-- The small lookups that the claims share with the code: who works a shift, who holds a qualification, that a later shift doesn't count as started, what counts as a circle, and who moves where in one. A brute-force model checks them, along with the order of stale offers and of trades that tie, and that no fault is named twice.
-- That a plan has only listed trades, in the order of the list, that it's the best unless it says otherwise, and that one that's cut short serves as many as going down the list. The model tries every plan on small rosters, and test/plans.py does on ordinary months. Going down the list is also checked on thousands of rosters with larger crews.
-- How the commands read their arguments and a plan's file, pass them to the library and print its answers. The model is run against all five commands, with and without `--now` where they take it, and against the files that they save. That a printed plan reads back, and loses no trade when it's indented or has other line ends, is tested with odd names too.
-- Which squad files are refused, that bad names and unknown fields are refused, and the wording of mistakes and refusals.
-- The saved roster is the old one or the new one after a crash, a power cut or a disk failure, and two commands at once take turns.
-- That the program finishes, and doesn't panic. test/large.py runs a year of 730 shifts with 2,190 offers.
-- How long a listing takes. For that year, the best 20 trades of up to four people take under a second if each offer accepts ten shifts, and a few seconds if each accepts hundreds. test/speed.py, test/old_rests.py, test/started.py, test/stale.py, test/events.py and slow/speed.py check a time limit on small and large squads, opposing wishes, old short rests, started shifts, stale offers, large crews and shifts that lack their mix. Some other roster may take longer, such as those under [Plans](#plans).
-- How long a plan takes, and that its search finishes on an ordinary month. test/plans.py checks both on drawn rosters, up to the year above. test/wishes.py, test/drawn_years.py, test/stale.py, test/events.py and slow/plans.py check a time limit on opposing wishes, people with two qualifications, stale offers and large crews.
+Two things are checked on every call instead: that the plan which the search returns would be accepted, and that the text to be saved has no broken Unicode escape. If either check failed, the command would stop before it printed or saved anything of the plan.
+
+The rest is only tested, much of it against a slow model that tries every circle and every plan on small rosters:
+
+- A printed plan has only listed trades, and is the best unless it says that the search was cut short. If it does, it serves as many offers as going down the list.
+- The small lookups that the proofs share with the code are right, such as who works a shift, who holds a qualification and who moves where in a circle. So is the order of stale offers and of trades that tie, and no fault is named twice.
+- The command reads its arguments and a plan's file correctly, refuses bad squads, names and fields, and prints the right words.
+- After a crash, a power cut or a disk failure, the roster is the old one or the new one. Two commands at once take turns.
+- The program finishes, doesn't panic, and answers in seconds on many rosters of up to a year. Another roster may take longer.
+
+`stet test --scripts` runs the tests, and the commands shown on this page. [AGENTS.md](AGENTS.md) says where the code and the tests are, and [NOTES.md](NOTES.md) has the rules in full.
