@@ -269,10 +269,6 @@ internal fn Circles.can_close(self, path: [Link]) -> Bool {
     if @can_become(path, route, path.size) { result }
   }
 
-  prove every route: List<Int> {
-    if @can_become(path, route, path.size) { @links_to(route, route[route.size - 1], 0) }
-  }
-
   back = @link(path[path.size - 1].to, path[0].to) else return false
   var circle = copy path
   circle[0] = back

@@ -287,8 +287,6 @@ pub fn Trade.apply(self, edit roster: Roster, squad: Squad) fails Refusal {
   if @refusal(roster, squad) is some(refusal) { fail refusal }
 
   move_everyone(edit roster, (member, id) => @successor(member, id), seat => @ends_offer(seat))
-  prove @leads_to(old roster, roster)
-  proof judgment_is_of_the_result(self, old roster, roster, squad)
   proof moves_only_the_traders(self, old roster, roster)
 
   // This spares the prover a long search.

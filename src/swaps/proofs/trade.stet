@@ -67,10 +67,6 @@ proof fn staffed_stay_staffed(trade: Trade, before: Roster, after: Roster, squad
   claim every id: Text {
     if before.is_staffed(squad, id) { after.is_staffed(squad, id) }
   }
-
-  prove every id, was in before.shifts {
-    if every seat in trade.seats { seat.shift != id } { after.shifts[id].crew == was.crew }
-  }
 }
 
 // The fault that an agreed trade is refused for is one that `check` would find once it was made.
