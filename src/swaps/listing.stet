@@ -1,10 +1,10 @@
 // Goes through the trades that `find_trades` lists, in the same order, as circles of numbers.
 //
-// The way back to a circle's first offer, and the test that closes it, are those of circles.stet.
-// The walk is apart from that one, which is proved to miss nothing, and builds and judges each
-// trade in full. A busy month has millions of trades, so that would take minutes. This walk judges
-// them by their numbers, passes over those that clash with a draft, and stops at a limit on its
-// work. listing.tests checks that the two agree.
+// It shares `way_back_to` and `can_close` with the search in circles.stet, but has its own walk
+// along the links. That search is proved to miss nothing, and builds and judges each trade in full,
+// which would take minutes for the millions in a busy month. This walk judges them by their
+// numbers, passes over those that clash with a draft, and stops at a limit on its work.
+// listing.tests checks that the two agree.
 import ./circles { Circles, Link }
 import ./draft { Draft }
 import ./openings { Openings }
